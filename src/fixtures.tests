@@ -1,0 +1,17 @@
+// Values that several modules' tests share.
+import ./answer { Markers }
+import ./pace { Limit }
+import ./publisher { Article, Entry, Publisher }
+
+// It allows a request every six seconds.
+pub fn north() -> Publisher {
+  Publisher.new(Entry {
+    name: "North",
+    site: "https://north.example",
+    limit: Limit { requests: 10, seconds: 60 },
+    free_articles: ["/free/1", "/free/2"],
+    markers: Markers { full_text: ["Full text"], refusal: ["Buy"], refusal_address: ["/login"] },
+  })
+}
+
+pub fn article(path: Str) -> Article { north().article(path) else panic("that's on the site") }

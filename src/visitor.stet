@@ -1,0 +1,101 @@
+// Requests articles from one publisher, one at a time and within its limit.
+import tasks
+import web
+import ./answer { Answer }
+import ./pace { Pace }
+import ./publisher { Article, Publisher }
+
+const max_redirects = 10
+const max_page_bytes = 8 << 20
+const request_timeout = 60s
+const pause_when_throttled = 60s  // unless the publisher says how long
+
+// Nothing more can be asked of this publisher in this run.
+pub data Stopped { reason: Text }
+
+// `patience` is the longest that we wait for a site that's down or has asked for a pause.
+pub type Visitor {
+  pub readonly publisher: Publisher,
+  pub readonly patience: Duration,
+  pub readonly requests: Int = 0,
+  pace: Pace,
+}
+
+pub fn Visitor.new(take publisher: Publisher, patience: Duration) -> Visitor {
+  Visitor { pace: Pace.new(publisher.limit, Clock.monotonic()), publisher, patience }
+}
+
+pub fn rest(time: Duration) {
+  if tasks.sleep(time) is not :woke { fail interrupted() }
+}
+
+fn interrupted() -> Stopped { Stopped { reason: "the run was interrupted" } }
+
+// Redirects are followed here and not by the HTTP client, since each counts against the limit.
+pub fn Visitor.ask(edit self, article: Article) -> Answer {
+  var page = article
+  for _ in 0..=max_redirects {
+    (sent, heard) = @send(page)
+    :response(response) = sent else return heard
+    target = answer.redirect_target(response) else return heard
+    if heard.kind is not :unclear { return heard }
+    page = @publisher.follow(page, target)
+      else return answer.unclear("a redirect to another site, {target.cut('?').0}")
+  }
+
+  answer.unclear("too many redirects")
+}
+
+fn Visitor.send(edit self, page: Article) -> (web.SendResult, Answer) {
+  // No request starts before its turn, and each one puts off the next by the whole interval.
+  claim before web.Client.send(_, _, _) {
+    last Clock.monotonic returned now and now >= old @pace.ready_at
+  }
+
+  claim after web.Client.send(_, _, _) returned _ { Clock.monotonic called }
+  claim web.Client.send never called
+    or (last Clock.monotonic returned ended and @pace.ready_at >= ended + old @pace.interval)
+  claim web.Client.send.calls.size <= 1
+
+  loop {
+    now = Clock.monotonic()
+    if now >= @pace.ready_at { break }
+    rest(@pace.ready_at - now)
+  }
+
+  // On a connection that's used again, the client may repeat a lost request without waiting.
+  request = web.Request {
+    headers: [("user-agent", "access-check (library holdings check)"), ("connection", "close")],
+    timeout: request_timeout,
+    max_body: max_page_bytes,
+    truncate_body: true,
+    decompress: true,
+  }
+
+  sent = web.Client { site: @publisher.site }.send(page.path, request)
+  @requests += 1
+
+  heard = match sent {
+    :response(response) => answer.classify(response, @publisher.markers)
+    else => answer.unclear(sent.describe())
+  }
+
+  pause = requested_pause(sent, heard, Clock.now())
+  if heard.kind is :throttled { @pace.slow_down() }
+  @pace.note_request(Clock.monotonic(), pause else 0s)
+
+  if tasks.is_canceled() { fail interrupted() }
+  if pause is some(time) and time > @patience {
+    fail Stopped { reason: "it needs a pause of {time} ({heard.detail})" }
+  }
+
+  (sent, heard)
+}
+
+fn requested_pause(sent: web.SendResult, heard: Answer, now: Moment) -> Duration? {
+  if sent is :response(response) and response.retry_after(now, limit: forever) is some(pause) {
+    return pause
+  }
+
+  if heard.kind is :throttled or sent.status() == 429 { pause_when_throttled } else { none }
+}
