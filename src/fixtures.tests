@@ -1,6 +1,9 @@
 // Values that several modules' tests share.
+import time
 import ./answer { Markers }
 import ./pace { Limit }
+import ./period { Period }
+import ./promise { Embargo, Promise }
 import ./publisher { Article, Entry, Publisher }
 
 // It allows a request every six seconds.
@@ -15,3 +18,13 @@ pub fn north() -> Publisher {
 }
 
 pub fn article(path: Str) -> Article { north().article(path) else panic("that's on the site") }
+
+pub const today = time.Date { year: 2027, month: 3, day: 1 }
+
+pub fn promise_of(from: Str, to: Str, embargo: Str = "") -> Promise {
+  Promise {
+    from: Period.read(from),
+    to: Period.read(to),
+    embargo: Embargo.parse(embargo) else panic("that's an embargo"),
+  }
+}

@@ -1,0 +1,165 @@
+// One journal at one publisher: the issues that are listed, what's promised and what has been
+// found.
+import time { Date, YearMonth }
+import ./issue { Issue }
+import ./period { Period }
+import ./probe { Finding, Prober }
+import ./promise { Promise, Standing }
+import ./publisher { Article }
+import ./search { Mark, Verdict }
+
+pub data Listing { issue: Issue, samples: List<Article> } where not samples.is_empty()
+pub data Entry { listing: Listing, standing: Standing, finding: Finding? = none }
+
+pub type Journal {
+  pub readonly title: Text,
+  pub readonly promises: List<Promise>,
+  pub readonly today: Date,
+  pub readonly entries: List<Entry>,
+}
+  claim every entry in @entries {
+    (entry.standing is :due) == is_owed(@promises, entry.listing.issue.date, @today)
+      and (if entry.finding is not none { entry.standing is :due })
+  }
+
+// Whether some subscription pays for an issue of this date, and its waiting period is over.
+pub spec fn is_owed(promises: [Promise], date: Period, today: Date) -> Bool {
+  any promise in promises { promise.standing(date, today) is :due }
+}
+
+fn best_standing(promises: [Promise], date: Period, today: Date) -> Standing {
+  if promises.any(promise => promise.standing(date, today) is :due) { return :due }
+  if promises.any(promise => promise.standing(date, today) is :waiting) { return :waiting }
+  :not_paid_for
+}
+
+pub fn Journal.new(
+  take title: Text,
+  take promises: List<Promise>,
+  listings: [Listing],
+  today: Date,
+) -> Journal {
+  entries = listings.sorted_by(listing => listing.issue.order()).map(listing => {
+    Entry { listing, standing: best_standing(promises, listing.issue.date, today) }
+  })
+
+  Journal { title, promises, today, entries }
+}
+
+fn Entry.mark(self) -> Mark {
+  if @finding is some(finding) { return :tested(finding.verdict) }
+  if @standing is :due { :untested } else { :not_due }
+}
+
+pub fn Journal.marks(self) -> List<Mark> { @entries.map(entry => entry.mark()) }
+
+// The issues to test first: both ends of each promised stretch, and the middle one of each year.
+// A year's first issue would be a poor sample, since publishers often give it away.
+pub fn Journal.first_samples(self) -> List<Size> {
+  var picks = List<Size>(), year_start = 0
+  for at, entry in @entries {
+    if entry.standing is not :due {
+      year_start = at + 1
+      continue
+    }
+
+    if not @is_due(at - 1) { picks.push(at) }
+    ends_stretch = not @is_due(at + 1)
+    if ends_stretch or @year_at(at + 1) != @year_at(at) {
+      picks.push((year_start + at + 1) / 2)
+      year_start = at + 1
+    }
+
+    if ends_stretch { picks.push(at) }
+  }
+
+  picks.dedup()
+  picks
+}
+
+fn Journal.is_due(self, at: Int) -> Bool { @entries.get(at)?.standing == :due }
+fn Journal.year_at(self, at: Int) -> Int { @entries[at].listing.issue.date.year_number() }
+
+// Tests the wanted issues that are due, and then narrows each change between neighboring results.
+// If the visit is stopped, what was found so far is kept.
+pub fn Journal.check(edit self, edit prober: Prober, wanted: [Size]) {
+  claim if succeeds { search.next_test(@marks()) is none }
+
+  for at in wanted { @test_issue(edit prober, at) }
+  while search.next_test(@marks()) is some(at) { @test_issue(edit prober, at) }
+}
+
+fn Journal.test_issue(edit self, edit prober: Prober, at: Size) {
+  if @entries[at].mark() is not :untested { return }
+  finding = prober.examine(@entries[at].listing.samples)
+  @entries[at].finding = finding
+}
+
+pub type Status = not_paid_for | waiting | unchecked | inferred(Verdict) | tested(Finding)
+
+pub fn Status.verdict(self) -> Verdict? {
+  match self {
+    :tested(finding) => finding.verdict
+    :inferred(verdict) => verdict
+    :not_paid_for | :waiting | :unchecked => none
+  }
+}
+
+// What the report says of each entry.
+pub fn Journal.statuses(self) -> List<Status> {
+  claim result.size == @entries.size
+
+  // Nothing is said to be open or closed unless it's owed to us today, and all that is owed shows
+  // up.
+  claim every at, status in result {
+    (status is :unchecked | :inferred(_) | :tested(_))
+      == is_owed(@promises, @entries[at].listing.issue.date, @today)
+  }
+
+  claim every at, status in result {
+    match @entries[at].finding {
+      some(finding) => status == :tested(finding)
+      none => status is not :tested(_)
+    }
+  }
+
+  claim every at, status in result {
+    if status is :inferred(verdict) { search.lies_between(@marks(), at, verdict) }
+  }
+
+  marks = @marks()
+  var statuses = List<Status>()
+  for at, entry in @entries {
+    statuses.push(match (entry.finding, entry.standing) {
+      (some(finding), _) => :tested(finding)
+      (none, :not_paid_for) => :not_paid_for
+      (none, :waiting) => :waiting
+      (none, :due) => if search.infer(marks, at) is some(verdict) {
+        :inferred(verdict)
+      } else {
+        :unchecked
+      }
+    })
+  }
+
+  statuses
+}
+
+// The years that are promised, at least in part, but that can't be checked since no issue of theirs
+// is listed. A promise with no first date begins with the earliest year that's known.
+pub fn Journal.unlisted_years(self) -> List<time.Year> {
+  listed = Set.of(@entries.map(entry => entry.listing.issue.date.year_number()))
+  starts = @promises.filter_map(promise => promise.from?.year_number())
+  earliest = (listed.keys() + starts).min() else return []
+
+  var years = List<time.Year>()
+  for year in earliest..=@today.year {
+    if listed.has(year) { continue }
+    months = YearMonth { year, month: 1 }.through(YearMonth { year, month: 12 })
+    if months.any(month => best_standing(@promises, :month(month), @today) is :due) {
+      years.push(year)
+    }
+  }
+
+  years
+}

@@ -1,0 +1,82 @@
+import web
+import ./fixtures { article, north, promise_of, today }
+import ./visitor { Stopped, Visitor }
+
+with web.Http = web.FakeHttp {}
+
+// A monthly that begins in January 2025, with a letter for each issue: `o` if the site serves it,
+// `c` if it refuses it and `?` if its sample is missing. The issues are listed newest first.
+fn monthly(site: Str, promises: [Promise]) -> Journal {
+  web.Http.by_url["https://north.example/free/1"] = web.reply(200, "Full text")
+  var listings = List<Listing>()
+  for at, letter in reverse site.bytes {
+    month = YearMonth { year: 2025, month: 1 }.plus_months(at) else panic("that's a month")
+    sample = article("/{month}")
+    if letter == 'o' {
+      web.Http.by_url[sample.address] = web.reply(200, "Full text")
+    }
+
+    if letter == 'c' { web.Http.by_url[sample.address] = web.reply(402) }
+    listings.push(Listing { issue: Issue { date: :month(month) }, samples: [sample] })
+  }
+
+  Journal.new("Tides", copy promises, listings, today)
+}
+
+// Capitals are tested issues, and small letters are inferred ones.
+table letter(status: Status) -> Str {
+  :tested(Finding { verdict: :open, .. })   => "O"
+  :tested(Finding { verdict: :closed, .. }) => "C"
+  :tested(_)                                => "?"
+  :inferred(:open)                          => "o"
+  :inferred(_)                              => "c"
+  :unchecked                                => "."
+  :waiting                                  => "w"
+  :not_paid_for                             => "-"
+}
+
+fn picture(journal: Journal) -> Text { journal.statuses().map(status => letter(status)).join("") }
+
+fn checked(site: Str, promises: [Promise] = [Promise {}]) -> Text {
+  var journal = monthly(site, promises), prober = Prober.new(Visitor.new(north(), 1m))
+  journal.check(edit prober, journal.first_samples())
+  picture(journal)
+}
+
+test "a journal that's open takes a test for each year and each end" {
+  expect checked("oooooooooooooooooooooooo") == "OoooooOoooooooooooOooooO"
+}
+
+test "both edges of a gap are narrowed to neighbors" {
+  expect checked("oooocccccccccccooooooooo") == "OooOCCCcccccCcCOooOooooO"
+}
+
+test "a sample that fails is narrowed like any other change" {
+  expect checked("oooooo?ooooo") == "OooOoO?OOOoO"
+}
+
+test "issues that are waiting or not paid for aren't requested, or inferred across" {
+  promises = [promise_of("2025-02", "2025-06"), promise_of("2026", "", "P6M")]
+  expect checked("c".repeat(28), promises) == "-CcCcC------CcccCccCwwwwwwww"
+  expect not web.Http.sent.any(sent => sent.url.ends_with("2026-09"))
+}
+
+test "a waiting period doesn't hide what another subscription promises" {
+  promises = [promise_of("", "", "P24M"), promise_of("2025-06", "")]
+  expect checked("cccccccc", promises) == "CCwwwCCC"
+}
+
+test "what was found is kept when the site stops answering" {
+  var journal = monthly("oooooooooooo", [Promise {}])
+  var prober = Prober.new(Visitor.new(north(), 1m))
+  web.Http.replies = List.filled(3, web.reply(200, "Full text"))
+  web.Http.by_url = Map()
+  expect journal.check(edit prober, journal.first_samples()) fails Stopped { .. }
+  expect picture(journal) == "OoooooO....."
+}
+
+test "promised years with no issue listed are named" {
+  expect monthly("o", [promise_of("2023-07", "")]).unlisted_years() == [2023, 2024, 2026, 2027]
+  expect monthly("o", [promise_of("", "", "P1Y")]).unlisted_years() == [2026]
+  expect monthly("o", [promise_of("2025", "2025")]).unlisted_years().is_empty()
+}
