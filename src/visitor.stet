@@ -22,12 +22,15 @@ pub type Visitor {
 }
 
 pub fn Visitor.new(take publisher: Publisher, patience: Duration) -> Visitor {
-  Visitor { pace: Pace.new(publisher.limit, Clock.monotonic()), publisher, patience }
+  Visitor { pace: Pace.new(publisher.limit, read_clock()), publisher, patience }
 }
 
 pub fn rest(time: Duration) {
   if tasks.sleep(time) is not :woke { fail interrupted() }
 }
+
+// The claims below are about our own readings of the clock, and not the HTTP client's.
+fn read_clock() -> MonotonicTime { Clock.monotonic() }
 
 fn interrupted() -> Stopped { Stopped { reason: "the run was interrupted" } }
 
@@ -49,16 +52,16 @@ pub fn Visitor.ask(edit self, article: Article) -> Answer {
 fn Visitor.send(edit self, page: Article) -> (web.SendResult, Answer) {
   // No request starts before its turn, and each one puts off the next by the whole interval.
   claim before web.Client.send(_, _, _) {
-    last Clock.monotonic returned now and now >= old @pace.ready_at
+    last read_clock returned now and now >= old @pace.ready_at
   }
 
-  claim after web.Client.send(_, _, _) returned _ { Clock.monotonic called }
+  claim after web.Client.send(_, _, _) returned _ { read_clock called }
   claim web.Client.send never called
-    or (last Clock.monotonic returned ended and @pace.ready_at >= ended + old @pace.interval)
+    or (last read_clock returned ended and @pace.ready_at >= ended + old @pace.interval)
   claim web.Client.send.calls.size <= 1
 
   loop {
-    now = Clock.monotonic()
+    now = read_clock()
     if now >= @pace.ready_at { break }
     rest(@pace.ready_at - now)
   }
@@ -82,7 +85,7 @@ fn Visitor.send(edit self, page: Article) -> (web.SendResult, Answer) {
 
   pause = requested_pause(sent, heard, Clock.now())
   if heard.kind is :throttled { @pace.slow_down() }
-  @pace.note_request(Clock.monotonic(), pause else 0s)
+  @pace.note_request(read_clock(), pause else 0s)
 
   if tasks.is_canceled() { fail interrupted() }
   if pause is some(time) and time > @patience {

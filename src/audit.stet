@@ -1,0 +1,86 @@
+// Checks all the publishers at once. Each has its own task, so one that's slow or down holds up no
+// other, and they share no state.
+import tasks
+import ./issue { Issue }
+import ./journal { Journal, Status }
+import ./probe { Prober }
+import ./publisher { Publisher }
+import ./visitor { Stopped, Visitor }
+
+// The check of one publisher. Once it has `stopped`, the publisher is asked nothing more.
+pub type Audit {
+  pub readonly journals: List<Journal>,
+  pub readonly stopped: Text? = none,
+  prober: Prober,
+}
+
+pub fn Audit.new(
+  take publisher: Publisher,
+  take journals: List<Journal>,
+  patience: Duration,
+) -> Audit {
+  Audit { journals, prober: Prober.new(Visitor.new(publisher, patience)) }
+}
+
+pub fn Audit.name(self) -> Str { @prober.visitor.publisher.name }
+
+pub fn check_all(edit audits: [Audit], on_checked: concurrent fn(Str, Str)) {
+  tasks.each(edit audits, (_, audit) => {
+    for at in 0..audit.journals.size {
+      audit.check_journal(at, audit.journals[at].first_samples())
+      if audit.stopped is none { on_checked(audit.name(), audit.journals[at].title) }
+    }
+  })
+}
+
+fn Audit.check_journal(edit self, at: Size, wanted: [Size]) {
+  if @stopped is not none { return }
+  @journals[at].check(edit @prober, wanted) catch Stopped(stop) { @stopped = stop.reason }
+}
+
+// What an audit found, as the reports need it.
+pub data Outcome { publisher: Text, requests: Int, stopped: Text?, journals: List<JournalOutcome> }
+pub data JournalOutcome { title: Text, rows: List<Row>, unlisted_years: List<Int> }
+pub data Row { issue: Issue, status: Status }
+
+pub fn Audit.outcome(self) -> Outcome {
+  Outcome {
+    publisher: @name(),
+    requests: @prober.visitor.requests,
+    stopped: @stopped,
+    journals: @journals.map(journal => JournalOutcome {
+      title: journal.title,
+      rows: rows_of(journal),
+      unlisted_years: journal.unlisted_years().map(year => Int(year)),
+    }),
+  }
+}
+
+fn rows_of(checked: Journal) -> List<Row> {
+  claim result.size == checked.entries.size
+  claim every at, row in result {
+    row.issue == checked.entries[at].listing.issue and row.status == checked.statuses()[at]
+  }
+
+  claim every row in result {
+    if row.is_complaint() {
+      journal.is_owed(checked.promises, row.issue.date, checked.today)
+    }
+  }
+
+  statuses = checked.statuses()
+  List.filled_by(statuses.size, at => {
+    Row { issue: checked.entries[at].listing.issue, status: statuses[at] }
+  })
+}
+
+pub fn Row.is_complaint(self) -> Bool { @status.verdict() == :closed }
+pub fn Row.is_unsettled(self) -> Bool { @status is :unchecked or @status.verdict() == :undecided }
+
+pub fn JournalOutcome.is_settled(self) -> Bool {
+  not @rows.is_empty() and @unlisted_years.is_empty() and not @rows.any(row => row.is_unsettled())
+}
+
+pub fn Outcome.count(self, test: fn(Row) -> Bool) -> Int {
+  @journals.sum(journal => journal.rows.count(row => test(row)))
+}
