@@ -11,6 +11,7 @@ import time { Date }
 import web { Http }
 import ./audit { Audit, Outcome }
 import ./catalog { Catalog }
+import ./details
 import ./publisher { BadInput, Config }
 import ./report
 
@@ -19,6 +20,7 @@ data Options {
   publishers: cli.File,      // JSON: each publisher's site, request limit and free articles
   holdings: cli.File,        // CSV: publisher, journal, from, to, embargo
   samples: cli.File,         // CSV: publisher, journal, date, volume, issue, article
+  details: cli.File?,        // also save every issue's result here, as CSV
   patience: Patience = 10m,  // how long to wait for a site that's down or asks for a pause
   quiet: Bool,               // don't report progress
 }
@@ -38,6 +40,8 @@ table Exit    | code: u8 {
 }
 
 fn load(options: Options, today: Date) -> List<Audit> {
+  if options.details is some(output) { check_output(output, options) }
+
   config = settings.load(
     () => settings.read_json<Config>(cli.given<Options>().publishers.path())
   ) catch e {
@@ -53,6 +57,18 @@ fn load(options: Options, today: Date) -> List<Audit> {
   catalog.add_samples(samples) catch e { fail in_file(options.samples, e) }
 
   catalog.journals(today).map(((site, journals)) => Audit.new(site, journals, options.patience))
+}
+
+fn check_output(output: cli.File, options: Options) {
+  for input in [options.publishers, options.holdings, options.samples] {
+    is_input = io.is_same_file(output.path(), input.path()) catch e {
+      fail BadInput { message: "{e.unquoted()}" }
+    }
+
+    if is_input {
+      fail BadInput { message: "--details would overwrite {input.text()}" }
+    }
+  }
 }
 
 fn read_text(file: cli.File) -> Text {
@@ -94,9 +110,18 @@ fn main() -> u8 {
   check_all(edit audits, options)
 
   outcomes = audits.map(checked => checked.outcome())
-  io.write_stdout(report.text(outcomes, today)) catch e {
-    return report_error(:output_lost, "the report is incomplete: {e.unquoted()}")
+  var exit_code = exit_for(outcomes).code
+
+  // Either output is still written if the other is lost.
+  if options.details is some(output) {
+    io.save(output.path(), details.text(outcomes)) catch e {
+      exit_code = report_error(:output_lost, "the details weren't saved: {e.unquoted()}")
+    }
   }
 
-  exit_for(outcomes).code
+  io.write_stdout(report.text(outcomes, today)) catch e {
+    exit_code = report_error(:output_lost, "the report is incomplete: {e.unquoted()}")
+  }
+
+  exit_code
 }

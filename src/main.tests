@@ -1,5 +1,6 @@
 // These tests run the real main against fake publishers, on a simulated network and clock.
-import server/scenarios { CommandResult, Peers, peer_address, run_command, write_file }
+import csv
+import server/scenarios { CommandResult, Peers, peer_address, read_file, run_command, write_file }
 import ./sites { Site, Sites }
 
 with scenarios
@@ -126,5 +127,39 @@ test "a mistake in the input is reported before any request" {
     write_file("publishers.json", `{"publishers": [{"name": "North"}]}`)
     expect run_check().exit_code == 2
     expect Peers.sites[0].requests.is_empty()
+  })
+}
+
+fn details_rows() -> List<List<Text>> {
+  csv.rows(read_file("details.csv") else panic("the details weren't saved"), ',')
+}
+
+test "the details have a row for every issue" {
+  with_sites([Site { name: "North", issues: "ocooooo" }], "North,Tides,2025-02,,P20M", () => {
+    expect run_check("--details details.csv").exit_code == 1
+    rows = details_rows()
+    expect rows.map(row => [row[2], row[5], row[6], row[7]].join("|")) == [
+      "date|result|basis|evidence",
+      "2025-01|not paid for||",
+      "2025-02|closed|tested|a page with 'Buy'",
+      "2025-03|open|tested|a page with 'Full text'",
+      "2025-04|open|tested|a page with 'Full text'",
+      "2025-05|open|inferred|",
+      "2025-06|open|tested|a page with 'Full text'",
+      "2025-07|waiting period||",
+    ]
+    expect rows[2][8].ends_with("/tides/1") and rows[2][9].starts_with("2027-03-01T09:00:")
+  })
+}
+
+test "the details never overwrite an input, and losing them doesn't lose the report" {
+  with_sites([Site { name: "North", issues: "o" }], "North,Tides,2025,2025,", () => {
+    expect run_check("--details ./samples.csv") == CommandResult {
+      exit_code: 2,
+      stderr: "access-check: --details would overwrite samples.csv\n",
+    }
+
+    run = run_check("--details no/such/folder.csv")
+    expect run.exit_code == 4 and run.stdout.contains("1 open (1 tested, 0 inferred)")
   })
 }
