@@ -1,6 +1,7 @@
 // Checks all the publishers at once. Each has its own task, so one that's slow or down holds up no
 // other, and they share no state.
 import tasks
+import unicode
 import ./issue { Issue }
 import ./journal { Journal, Status }
 import ./probe { Prober }
@@ -33,6 +34,15 @@ pub fn check_all(edit audits: [Audit], on_checked: concurrent fn(Str, Str)) {
   })
 }
 
+// For each of an audit's journals, the positions of the issues to test.
+pub type Wanted = List<List<Size>>
+
+pub fn check_more(edit audits: [Audit], wanted: [Wanted]) {
+  tasks.each(edit audits, (index, audit) => {
+    for at, positions in wanted[index] { audit.check_journal(at, positions) }
+  })
+}
+
 fn Audit.check_journal(edit self, at: Size, wanted: [Size]) {
   if @stopped is not none { return }
   @journals[at].check(edit @prober, wanted) catch Stopped(stop) { @stopped = stop.reason }
@@ -40,8 +50,12 @@ fn Audit.check_journal(edit self, at: Size, wanted: [Size]) {
 
 // What an audit found, as the reports need it.
 pub data Outcome { publisher: Text, requests: Int, stopped: Text?, journals: List<JournalOutcome> }
-pub data JournalOutcome { title: Text, rows: List<Row>, unlisted_years: List<Int> }
-pub data Row { issue: Issue, status: Status }
+
+// `key` is the same for one journal at every publisher.
+pub data JournalOutcome { title: Text, key: Text, rows: List<Row>, unlisted_years: List<Int> }
+
+// `filled_by` names another publisher at which this closed issue opened.
+pub data Row { issue: Issue, status: Status, filled_by: Text? = none }
 
 pub fn Audit.outcome(self) -> Outcome {
   Outcome {
@@ -50,6 +64,7 @@ pub fn Audit.outcome(self) -> Outcome {
     stopped: @stopped,
     journals: @journals.map(journal => JournalOutcome {
       title: journal.title,
+      key: unicode.name_key(journal.title),
       rows: rows_of(journal),
       unlisted_years: journal.unlisted_years().map(year => Int(year)),
     }),
@@ -74,7 +89,7 @@ fn rows_of(checked: Journal) -> List<Row> {
   })
 }
 
-pub fn Row.is_complaint(self) -> Bool { @status.verdict() == :closed }
+pub fn Row.is_complaint(self) -> Bool { @status.verdict() == :closed and @filled_by is none }
 pub fn Row.is_unsettled(self) -> Bool { @status is :unchecked or @status.verdict() == :undecided }
 
 pub fn JournalOutcome.is_settled(self) -> Bool {

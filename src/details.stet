@@ -8,7 +8,7 @@ pub fn text(outcomes: [Outcome]) -> Text {
   var sheet = csv.Writer.for_people(',', [:general, :general, :general, :words, :words])
   sheet.write_row([
     "publisher", "journal", "date", "volume", "issue", "result", "basis", "evidence", "article",
-    "tested_at",
+    "tested_at", "filled_by",
   ])
   for outcome in outcomes {
     for journal in outcome.journals {
@@ -21,7 +21,7 @@ pub fn text(outcomes: [Outcome]) -> Text {
           issue.volume,
           issue.number,
         ]
-        sheet.write_row(names + status_cells(row.status))
+        sheet.write_row(names + status_cells(row.status) + [row.filled_by else ""])
       }
     }
   }

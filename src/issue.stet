@@ -13,6 +13,14 @@ pub Issue is Shown {
   }
 }
 
+// Two publishers may date one issue more or less exactly, so its number has to agree and its dates
+// only have to overlap. With no number, only the very same date will do.
+pub fn Issue.is_same_as(self, other: Issue) -> Bool {
+  if @number != other.number or @volume != other.volume { return false }
+  if @number.is_empty() { return @date == other.date }
+  @date.first_day() <= other.date.last_day() and other.date.first_day() <= @date.last_day()
+}
+
 // Orders issues by date, and those of one date by number, so that no. 10 follows no. 9.
 pub fn Issue.order(self) -> (Int, Int, Int) {
   (@date.first_day().day_number(), rank(@volume), rank(@number))

@@ -11,6 +11,7 @@ import time { Date }
 import web { Http }
 import ./audit { Audit, Outcome }
 import ./catalog { Catalog }
+import ./cover
 import ./details
 import ./publisher { BadInput, Config }
 import ./report
@@ -20,6 +21,7 @@ data Options {
   publishers: cli.File,      // JSON: each publisher's site, request limit and free articles
   holdings: cli.File,        // CSV: publisher, journal, from, to, embargo
   samples: cli.File,         // CSV: publisher, journal, date, volume, issue, article
+  skip_covered: Bool,        // leave out closed issues that open at another publisher
   details: cli.File?,        // also save every issue's result here, as CSV
   patience: Patience = 10m,  // how long to wait for a site that's down or asks for a pause
   quiet: Bool,               // don't report progress
@@ -79,7 +81,9 @@ fn in_file(file: cli.File, problem: BadInput) -> BadInput {
   BadInput { message: "{file.text()}: {problem.message}" }
 }
 
-fn check_all(edit audits: [Audit], options: Options) {
+fn check_all(take audits: List<Audit>, options: Options) -> List<Outcome> {
+  claim if not options.skip_covered { cover.resolve never called }
+
   // The report says why a request failed, so the client needn't log it.
   with Http = client.new_pool(quiet: true) {
     audit.check_all(edit audits, (name, title) => {
@@ -87,6 +91,12 @@ fn check_all(edit audits: [Audit], options: Options) {
         io.print_error(printf.replace_control_chars("checked {name}: {title}"))
       }
     })
+
+    if options.skip_covered {
+      cover.resolve(edit audits)
+    } else {
+      audits.map(done => done.outcome())
+    }
   }
 }
 
@@ -106,10 +116,8 @@ fn report_error(exit: Exit, message: Str) -> u8 {
 fn main() -> u8 {
   options = cli.read<Options>("access-check") catch e { return cli.report(e) }
   today = time.date(Clock.now())
-  var audits = load(options, today) catch e { return report_error(:bad_input, e.message) }
-  check_all(edit audits, options)
-
-  outcomes = audits.map(checked => checked.outcome())
+  audits = load(options, today) catch e { return report_error(:bad_input, e.message) }
+  outcomes = check_all(audits, options)
   var exit_code = exit_for(outcomes).code
 
   // Either output is still written if the other is lost.

@@ -163,3 +163,50 @@ test "the details never overwrite an input, and losing them doesn't lose the rep
     expect run.exit_code == 4 and run.stdout.contains("1 open (1 tested, 0 inferred)")
   })
 }
+
+// ## Gaps that another subscription fills
+
+const both_hold_2025 = "North,Tides,2025,2025,\nSouth,Tides,2025,2025,"
+
+fn gaps(run: CommandResult) -> List<Text> {
+  run.stdout.lines().filter_map(line => line.trim().strip_prefix("Closed: ")).map(gap => "{gap}")
+}
+
+test "a gap that's filled elsewhere is only left out on request" {
+  north = Site { name: "North", issues: "ooocccccccoo" }
+  with_sites([north, Site { name: "South", issues: "o".repeat(12) }], both_hold_2025, () => {
+    expect gaps(run_check()) == ["2025-04 to 2025-10 (7 issues)"]
+
+    run = run_check("--skip-covered --details details.csv")
+    expect run.exit_code == 0 and gaps(run).is_empty()
+    expect run.stdout.contains("7 of those left out")
+    expect details_rows().count(row => row[10] == "South") == 7
+  })
+}
+
+test "a short gap that the other publisher's samples missed fills nothing" {
+  north = Site { name: "North", issues: "c".repeat(12) }
+  with_sites([north, Site { name: "South", issues: "oocccooooooo" }], both_hold_2025, () => {
+    run = run_check("--skip-covered")
+    expect gaps(run) == ["2025-03 to 2025-05 (3 issues)", "2025-03 to 2025-05 (3 issues)"]
+    expect run.stdout.contains("""
+      North
+        Only free articles opened here. Was this run from the library's network?
+        Tides
+          Closed: 2025-03 to 2025-05 (3 issues)
+            tested closed  2025-03: a page with 'Buy', at /tides/2
+            inferred       2025-04
+            tested closed  2025-05: a page with 'Buy', at /tides/4
+      """)
+  })
+}
+
+test "a subscription fills nothing outside its range, in its waiting period or while it's down" {
+  (range, outage) =
+    each(("2026,,", (0, 0)), (",,P3Y", (0, 0)), (",,", (0, 1000)), (",,", (2, 1000)))
+  north = Site { name: "North", issues: "oooooocooooo" }
+  south = Site { name: "South", issues: "o".repeat(26), outage }
+  with_sites([north, south], "North,Tides,2025,2025,\nSouth,Tides,{range}", () => {
+    expect gaps(run_check("--skip-covered")) == ["2025-07"]
+  })
+}

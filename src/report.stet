@@ -153,6 +153,10 @@ fn summary_lines(journal: JournalOutcome) -> List<Text> {
   rows = journal.rows
   tested_or_inferred(rows, :open)
     + tested_or_inferred(rows, :closed)
+    + tally(
+      rows.count(row => row.filled_by is not none),
+      "of those left out, as they opened elsewhere",
+    )
     + tally(rows.count(row => row.is_unsettled()), "not settled")
     + tally(rows.count(row => row.status is :waiting), "in the waiting period")
     + tally(rows.count(row => row.status is :not_paid_for), "not paid for")

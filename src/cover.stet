@@ -1,0 +1,103 @@
+// Leaves out the gaps that a subscription at another publisher fills.
+import ./audit { Audit, JournalOutcome, Outcome, Row }
+import ./issue { Issue }
+import ./probe { Finding }
+
+// Runs the further tests that it takes to know which gaps are filled, and returns the outcomes with
+// those marked. A test may uncover a new gap, so this goes on until there's nothing left to ask.
+pub fn resolve(edit audits: [Audit]) -> List<Outcome> {
+  loop {
+    outcomes = mark_filled(audits.map(checked => checked.outcome()))
+    var wanted = select(outcomes, (publisher, journal, at) => {
+      might_fill(outcomes, publisher, journal, journal.rows[at])
+    })
+
+    if is_nothing(wanted) {
+      wanted = select(outcomes, (_, journal, at) => is_new_edge(journal.rows, at))
+    }
+
+    if is_nothing(wanted) { return outcomes }
+
+    audit.check_more(edit audits, wanted)
+  }
+}
+
+// For each publisher and journal, the positions of the rows that pass the test and can be
+// requested.
+fn select(outcomes: [Outcome], test: fn(Str, JournalOutcome, Size) -> Bool) -> List<audit.Wanted> {
+  outcomes.map(outcome => outcome.journals.map(journal => {
+    var positions = List<Size>()
+    for at in 0..journal.rows.size {
+      if outcome.stopped is none and test(outcome.publisher, journal, at) { positions.push(at) }
+    }
+
+    positions
+  }))
+}
+
+fn is_nothing(wanted: [audit.Wanted]) -> Bool {
+  wanted.all(journals => journals.all(positions => positions.is_empty()))
+}
+
+// An issue that's only inferred to be open may be in a short gap that the samples missed.
+fn might_fill(outcomes: [Outcome], publisher: Str, journal: JournalOutcome, row: Row) -> Bool {
+  row.status == :inferred(:open)
+    and find_elsewhere(outcomes, publisher, journal.key, row.issue, other => other.is_complaint())
+      is not none
+}
+
+// What remains of a gap that's partly filled should still begin and end with tested issues.
+fn is_new_edge(rows: [Row], at: Size) -> Bool {
+  rows[at].is_complaint()
+    and rows[at].status is :inferred(_)
+    and [at - 1, at + 1].any(beside => rows.get(beside)?.filled_by is not none)
+}
+
+fn mark_filled(outcomes: [Outcome]) -> List<Outcome> {
+  outcomes.map(outcome => Outcome {
+    ..outcome,
+    journals: outcome.journals.map(journal => JournalOutcome {
+      ..journal,
+      rows: journal.rows.map(row => marked(outcomes, outcome.publisher, journal.key, row)),
+    }),
+  })
+}
+
+fn marked(outcomes: [Outcome], publisher: Str, key: Str, row: Row) -> Row {
+  claim result.issue == row.issue and result.status == row.status
+
+  // A gap is only filled by the same issue, at another publisher, where it was seen to open.
+  claim if result.filled_by is some(name) {
+    name != publisher and any outcome in outcomes {
+      outcome.publisher == name and any journal in outcome.journals {
+        journal.key == key and any other in journal.rows {
+          other.issue.is_same_as(row.issue)
+            and other.status is :tested(found)
+            and found.verdict is :open
+        }
+      }
+    }
+  }
+
+  if row.status.verdict() != :closed { return Row { ..row, filled_by: none } }
+  filled_by = find_elsewhere(outcomes, publisher, key, row.issue, other => {
+    other.status is :tested(Finding { verdict: :open, .. })
+  })
+
+  Row { ..row, filled_by }
+}
+
+// The first other publisher whose row for this issue passes the test.
+fn find_elsewhere(
+  outcomes: [Outcome],
+  publisher: Str,
+  key: Str,
+  wanted: Issue,
+  test: fn(Row) -> Bool,
+) -> Text? {
+  outcomes.first_where(outcome => {
+    outcome.publisher != publisher and outcome.journals.any(journal => {
+      journal.key == key and journal.rows.any(row => test(row) and row.issue.is_same_as(wanted))
+    })
+  })?.publisher
+}
