@@ -1,4 +1,5 @@
 // Leaves out the gaps that a subscription at another publisher fills.
+import tasks
 import ./audit { Audit, JournalOutcome, Outcome, Row }
 import ./issue { Issue }
 import ./probe { Finding }
@@ -16,7 +17,7 @@ pub fn resolve(edit audits: [Audit]) -> List<Outcome> {
       wanted = select(outcomes, (_, journal, at) => is_new_edge(journal.rows, at))
     }
 
-    if is_nothing(wanted) { return outcomes }
+    if is_nothing(wanted) or tasks.is_canceled() { return outcomes }
 
     audit.check_more(edit audits, wanted)
   }

@@ -6,6 +6,7 @@ import client
 import io
 import printf
 import settings
+import sockets
 import system
 import time { Date }
 import web { Http }
@@ -113,11 +114,8 @@ fn report_error(exit: Exit, message: Str) -> u8 {
   io.report(exit.code, "access-check: {system.unquoted_line(message)}")
 }
 
-fn main() -> u8 {
-  options = cli.read<Options>("access-check") catch e { return cli.report(e) }
-  today = time.date(Clock.now())
-  audits = load(options, today) catch e { return report_error(:bad_input, e.message) }
-  outcomes = check_all(audits, options)
+// Returns the exit code.
+fn write_reports(outcomes: [Outcome], today: Date, options: Options) -> u8 {
   var exit_code = exit_for(outcomes).code
 
   // Either output is still written if the other is lost.
@@ -131,5 +129,18 @@ fn main() -> u8 {
     exit_code = report_error(:output_lost, "the report is incomplete: {e.unquoted()}")
   }
 
+  exit_code
+}
+
+fn main() -> u8 {
+  options = cli.read<Options>("access-check") catch e { return cli.report(e) }
+  today = time.date(Clock.now())
+  audits = load(options, today) catch e { return report_error(:bad_input, e.message) }
+
+  // A check can take hours, so one that's interrupted still reports what it has found.
+  (outcomes, received) =
+    sockets.until_signal([:int, :term, :hup], 30s, () => check_all(audits, options))
+  exit_code = write_reports(outcomes, today, options)
+  if received is some(signal) { Signals.exit_with_signal(signal) }
   exit_code
 }

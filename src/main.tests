@@ -1,6 +1,8 @@
 // These tests run the real main against fake publishers, on a simulated network and clock.
 import csv
-import server/scenarios { CommandResult, Peers, peer_address, read_file, run_command, write_file }
+import server/scenarios {
+  CommandResult, Peers, peer_address, read_file, run_command, start_command, wait, write_file,
+}
 import ./sites { Site, Sites }
 
 with scenarios
@@ -161,6 +163,20 @@ test "the details never overwrite an input, and losing them doesn't lose the rep
 
     run = run_check("--details no/such/folder.csv")
     expect run.exit_code == 4 and run.stdout.contains("1 open (1 tested, 0 inferred)")
+  })
+}
+
+test "an interrupted check reports what it has found, and what it hasn't" {
+  north = Site { name: "North", issues: "c".repeat(12) }
+  with_sites([north], "North,Tides,2025,2025,", () => {
+    process = start_command("{files} --details details.csv {each("", "--skip-covered")}")
+    wait(40s)  // The second issue has been refused once.
+    process.signal(:int)
+    expect process.wait_for_exit(1s) == 130
+    expect process.stdout().contains("Closed: 2025-01\n")
+    expect process.stdout().contains("Stopped early, because the run was interrupted.")
+    expect process.stdout().contains("not checked  2025-02 to 2025-12 (11 issues)")
+    expect details_rows().size == 13 and Peers.sites[0].requests.size == 6
   })
 }
 
