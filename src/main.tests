@@ -1,7 +1,8 @@
 // These tests run the real main against fake publishers, on a simulated network and clock.
 import csv
 import server/scenarios {
-  CommandResult, Peers, peer_address, read_file, run_command, start_command, wait, write_file,
+  CommandResult, Peers, peer_address, read_file, run_command, set_peer, start_command, wait,
+  write_file,
 }
 import ./sites { Site, Sites }
 
@@ -106,7 +107,7 @@ test "a site that's down gets no complaint, and holds up no other" {
   down = Site { name: "North", issues: "c".repeat(12), outage: (0, 1000) }
   up = Site { name: "South", issues: "o".repeat(12) }
   with_sites([down, up], "North,Tides,2025,2025,\nSouth,Tides,2025,2025,", () => {
-    began = Clock.now()
+    began = Clock.monotonic()
     run = run_check()
     expect run.exit_code == 3
     expect run.stdout.contains("Stopped early, because no free article would open (HTTP 403).")
@@ -224,5 +225,85 @@ test "a subscription fills nothing outside its range, in its waiting period or w
   south = Site { name: "South", issues: "o".repeat(26), outage }
   with_sites([north, south], "North,Tides,2025,2025,\nSouth,Tides,{range}", () => {
     expect gaps(run_check("--skip-covered")) == ["2025-07"]
+  })
+}
+
+// ## The rules, against sites whose truth is known
+
+type Month = Int where 0 <= it < 30  // counted from January 2025, so that 26 is the current one
+type Stretch = Int where 0 <= it <= 8
+
+table Access | letter: Str | result: Str {
+  served     | "o"         | "open"
+  refused    | "c"         | "closed"
+  broken     | "?"         | "undecided"
+}
+
+// Checks each row of North's details against what its site really holds.
+fn expect_truthful(issues: Str, is_due: fn(Int) -> Bool) {
+  rows = details_rows()[1..]
+  expect rows.size == issues.size
+  for at, row in rows {
+    (result, basis) = (row[5], row[6])
+    was_requested = Peers.sites[0].requests.any(((_, path)) => path == "tides/{at}")
+    if not is_due(at) {
+      expect not was_requested and (result == "waiting period" or result == "not paid for")
+    } else if basis == "tested" {
+      truth = Access.all.first_where(access => access.letter[0] == issues[at])
+      expect was_requested and result == truth?.result
+    } else {
+      // Since each neighbor has the same result, every change lies between two tested issues.
+      expect basis == "inferred" and not was_requested and result != "undecided"
+      expect rows[at - 1][5] == result and rows[at + 1][5] == result
+    }
+  }
+}
+
+test "every issue that's due is truly tested, or inferred from tests that agree" (
+  stretches: [(Access, Stretch); 5],
+  from: Month,
+  length: Month,
+  embargo: Stretch,
+) {
+  issues = stretches.map(((access, size)) => access.letter.repeat(size)).join("")
+  wall = if embargo == 0 { "" } else { "P{embargo}M" }
+  holding = "North,Tides,{sites.month_at(from)},{sites.month_at(from + length)},{wall}"
+  with_sites([Site { name: "North", issues }], holding, () => {
+    _ = run_check("--details details.csv")
+    expect_truthful(issues, at => from <= at <= from + length and at < 26 - embargo)
+  })
+}
+
+test "wherever an outage falls, it changes no result" {
+  start = each(0..16)
+  site = Site { name: "North", issues: "oooocc", outage: (start, start + each(1, 2, 3, 7)) }
+  with_sites([site], "North,Tides,2025,2025,", () => {
+    expect gaps(run_check("--details details.csv")) == ["2025-05 to 2025-06 (2 issues)"]
+    expect_truthful(site.issues, _ => true)
+  })
+}
+
+test "wherever a publisher asks for a pause, it's kept, and changes no result" {
+  site = Site { name: "North", issues: "oooocc", throttled_request: each(0..11) }
+  with_sites([site], "North,Tides,2025,2025,", () => {
+    expect gaps(run_check("--details details.csv")) == ["2025-05 to 2025-06 (2 issues)"]
+    expect_truthful(site.issues, _ => true)
+  })
+}
+
+test "whatever fails, no issue is wrongly said to be open or closed" {
+  north = Site { name: "North", issues: "ooc" }
+  south = Site { name: "South", issues: "cco" }
+  with_sites([north, south], both_hold_2025, () => {
+    // A fake that acts on a request after answering it would see the wrong time of arrival.
+    for site in Peers.sites { scenarios.set_peer_deadline(site.name, 0s) }
+    set_peer("South", :flaky(20))
+    _ = simulate(() => run_check("--details details.csv"))
+
+    rows = csv.rows(read_file("details.csv") else return, ',')[1..]
+    for at, row in rows {
+      truth = if (north.issues + south.issues)[at] == 'o' { "open" } else { "closed" }
+      expect row[5] == truth or row[5] == "undecided" or row[5] == "not checked"
+    }
   })
 }

@@ -11,7 +11,7 @@ pub data Site {
   outage: (Int, Int) = (0, 0),
   // This request is told to come back in 100 seconds.
   throttled_request: Int? = none,
-  requests: List<(Moment, Text)> = [],
+  requests: List<(MonotonicTime, Text)> = [],
 }
 
 pub const first_month = YearMonth { year: 2025, month: 1 }
@@ -22,12 +22,13 @@ pub Sites is Peers {
   fn respond(edit self, request: PeerRequest) -> FakeResponse {
     edit site = @sites.first_where(site => site.name == request.peer) else panic("no such site")
     number = site.requests.size
+    now = Clock.monotonic()
     if site.requests.last() is some((previous, _)) {
       // No publisher is asked faster than its limit allows, or during a pause that it asked for.
-      expect request.at - previous >= if site.throttled_request == number - 1 { 100s } else { 6s }
+      expect now - previous >= if site.throttled_request == number - 1 { 100s } else { 6s }
     }
 
-    site.requests.push((request.at, request.route[1..].join("/")))
+    site.requests.push((now, request.route[1..].join("/")))
     if site.throttled_request == number {
       return FakeResponse { status: 429, headers: [("retry-after", "100")] }
     }
