@@ -6,3 +6,4 @@ limits src/main.stet
   may edit $--details
   may connect to config
   only src/main may use files
+  only src/visitor may use web.Http.send, web.allow_credential_headers

@@ -5,6 +5,7 @@ import ./answer { Answer }
 import ./pace { Pace }
 import ./publisher { Article, Publisher }
 
+const user_agent = "access-check (library holdings check)"
 const max_redirects = 10
 const max_page_bytes = 8 << 20
 const request_timeout = 60s
@@ -35,13 +36,17 @@ fn read_clock() -> MonotonicTime { Clock.monotonic() }
 fn interrupted() -> Stopped { Stopped { reason: "the run was interrupted" } }
 
 // Redirects are followed here and not by the HTTP client, since each counts against the limit.
+//
+// Many sites recognize the library by setting a cookie and redirecting, and refuse a reader who
+// drops it. Cookies last for one article, so that no answer depends on what was read before.
 pub fn Visitor.ask(edit self, article: Article) -> Answer {
-  var page = article
+  var page = article, cookies = Map<Text, Text>()
   for _ in 0..=max_redirects {
-    (sent, heard) = @send(page)
+    (sent, heard) = @send(page, cookies)
     :response(response) = sent else return heard
     target = answer.redirect_target(response) else return heard
     if heard.kind is not :unclear { return heard }
+    keep_cookies(edit cookies, response)
     page = @publisher.follow(page, target)
       else return answer.unclear("a redirect to another site, {target.cut('?').0}")
   }
@@ -49,7 +54,13 @@ pub fn Visitor.ask(edit self, article: Article) -> Answer {
   answer.unclear("too many redirects")
 }
 
-fn Visitor.send(edit self, page: Article) -> (web.SendResult, Answer) {
+fn keep_cookies(edit cookies: Map<Text, Text>, response: web.Response) {
+  for header in response.headers.all("set-cookie") {
+    if header.cut(';').0.cut('=') is (name, some(value)) { cookies[name.trim()] = value.trim() }
+  }
+}
+
+fn Visitor.send(edit self, page: Article, cookies: Map<Text, Text>) -> (web.SendResult, Answer) {
   // No request starts before its turn, and each one puts off the next by the whole interval.
   claim before web.Client.send(_, _, _) {
     last read_clock returned now and now >= old @pace.ready_at
@@ -67,8 +78,13 @@ fn Visitor.send(edit self, page: Article) -> (web.SendResult, Answer) {
   }
 
   // On a connection that's used again, the client may repeat a lost request without waiting.
+  var headers: List<(Str, Str)> = [("connection", "close"), ("user-agent", user_agent)]
+  cookie_line = cookies.map((name, value) => "{name}={value}").join("; ")
+  if not cookies.is_empty() { headers.push(("cookie", cookie_line)) }
+
   request = web.Request {
-    headers: [("user-agent", "access-check (library holdings check)"), ("connection", "close")],
+    headers,
+    credential_headers: web.allow_credential_headers(),
     timeout: request_timeout,
     max_body: max_page_bytes,
     truncate_body: true,

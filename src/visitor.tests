@@ -49,3 +49,14 @@ test "being throttled slows the later requests" {
 test "a pause that's longer than our patience stops the visit" {
   expect ask_with([web.reply(429, headers: [("retry-after", "601")])]) fails Stopped { .. }
 }
+
+test "cookies follow an article's redirects, and are then forgotten" {
+  headers: [(Str, Str)] = [
+    ("location", "?cookieSet=1"),
+    ("set-cookie", "session=a=1; Path=/; HttpOnly"),
+    ("Set-Cookie", "library=7"),
+  ]
+  _ = ask_with([web.reply(302, headers: headers), web.reply(200, "Full text")], count: 2)
+  expect web.Http.sent.map(sent => "{sent.header("cookie") else "none"}")
+    == ["none", "session=a=1; library=7", "none"]
+}
