@@ -3,7 +3,7 @@
 import tasks
 import unicode
 import ./issue { Issue }
-import ./journal { Journal, Status }
+import ./journal { Journal, Sampling, Status }
 import ./probe { Prober }
 import ./publisher { Publisher }
 import ./visitor { Stopped, Visitor }
@@ -25,10 +25,10 @@ pub fn Audit.new(
 
 pub fn Audit.name(self) -> Str { @prober.visitor.publisher.name }
 
-pub fn check_all(edit audits: [Audit], on_checked: concurrent fn(Str, Str)) {
+pub fn check_all(edit audits: [Audit], sampling: Sampling, on_checked: concurrent fn(Str, Str)) {
   tasks.each(edit audits, (_, audit) => {
     for at in 0..audit.journals.size {
-      audit.check_journal(at, audit.journals[at].first_samples())
+      audit.check_journal(at, audit.journals[at].first_samples(sampling))
       if audit.stopped is none { on_checked(audit.name(), audit.journals[at].title) }
     }
   })

@@ -53,9 +53,19 @@ fn Entry.mark(self) -> Mark {
 
 pub fn Journal.marks(self) -> List<Mark> { @entries.map(entry => entry.mark()) }
 
-// The issues to test first: both ends of each promised stretch, and the middle one of each year.
+pub type Sampling = yearly | every_issue
+
+// The issues to test before any change is narrowed.
+pub fn Journal.first_samples(self, sampling: Sampling = :yearly) -> List<Size> {
+  match sampling {
+    :yearly => @yearly_samples()
+    :every_issue => List.filled_by(@entries.size, at => at)
+  }
+}
+
+// Both ends of each promised stretch, and the middle one of each year.
 // A year's first issue would be a poor sample, since publishers often give it away.
-pub fn Journal.first_samples(self) -> List<Size> {
+fn Journal.yearly_samples(self) -> List<Size> {
   var picks = List<Size>(), year_start = 0
   for at, entry in @entries {
     if entry.standing is not :due {

@@ -22,6 +22,7 @@ data Options {
   publishers: cli.File,      // JSON: each publisher's site, request limit and free articles
   holdings: cli.File,        // CSV: publisher, journal, from, to, embargo
   samples: cli.File,         // CSV: publisher, journal, date, volume, issue, article
+  every_issue: Bool,         // test every issue, and infer none
   skip_covered: Bool,        // leave out closed issues that open at another publisher
   details: cli.File?,        // also save every issue's result here, as CSV
   patience: Patience = 10m,  // how long to wait for a site that's down or asks for a pause
@@ -87,11 +88,15 @@ fn check_all(take audits: List<Audit>, options: Options) -> List<Outcome> {
 
   // The report says why a request failed, so the client needn't log it.
   with Http = client.new_pool(quiet: true) {
-    audit.check_all(edit audits, (name, title) => {
-      if not options.quiet {
-        io.print_error(printf.replace_control_chars("checked {name}: {title}"))
-      }
-    })
+    audit.check_all(
+      edit audits,
+      if options.every_issue { :every_issue } else { :yearly },
+      (name, title) => {
+        if not options.quiet {
+          io.print_error(printf.replace_control_chars("checked {name}: {title}"))
+        }
+      },
+    )
 
     if options.skip_covered {
       cover.resolve(edit audits)

@@ -181,6 +181,15 @@ test "an interrupted check reports what it has found, and what it hasn't" {
   })
 }
 
+test "a gap that falls between the samples is found by testing every issue" {
+  with_sites([Site { name: "North", issues: "cocooooooooo" }], "North,Tides,2025-02,2025,", () => {
+    expect run_check().exit_code == 0
+
+    run = run_check("--every-issue")
+    expect gaps(run) == ["2025-03"] and run.stdout.contains("10 open (10 tested, 0 inferred)")
+  })
+}
+
 // ## Gaps that another subscription fills
 
 const both_hold_2025 = "North,Tides,2025,2025,\nSouth,Tides,2025,2025,"
