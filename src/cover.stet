@@ -98,7 +98,15 @@ fn find_elsewhere(
 ) -> Text? {
   outcomes.first_where(outcome => {
     outcome.publisher != publisher and outcome.journals.any(journal => {
-      journal.key == key and journal.rows.any(row => test(row) and row.issue.is_same_as(wanted))
+      journal.key == key
+        and same_year(journal.rows, wanted).any(row => test(row) and row.issue.is_same_as(wanted))
     })
   })?.publisher
+}
+
+// Rows are in order of date, and an issue has the same year at every publisher.
+fn same_year(rows: [Row], issue: Issue) -> [Row] {
+  year = issue.date.year_number()
+  rest = rows[rows.partition_point(row => row.issue.date.year_number() < year)..]
+  rest[..rest.partition_point(row => row.issue.date.year_number() == year)]
 }
