@@ -13,3 +13,21 @@
 5. No publisher is asked faster than its limit allows, or during a pause that it asked for.
 6. A gap is left off the complaint list only if I ask for that, and only if readers can really get the issue elsewhere.
 7. What couldn't be checked is said to be unchecked, and never passes for open.
+
+## Other rules
+- Today is the date in UTC when the run starts.
+- An issue dated only by its year or month is due only if every day of that period is promised and has passed its waiting period. With no embargo, it still waits until that period is over.
+- The first samples are both ends of each promised stretch, and the middle issue of each year, since a year's first issue is often free.
+- One sample speaks for its issue: the first that is clearly open or closed.
+- An issue whose samples give no clear answer is undecided. Nothing is inferred from it, so its neighbors are tested too.
+- A sample gets three attempts if the site fails or the answers disagree.
+- Only listed issues are checked or inferred. A promised year with none listed is reported as not settled.
+- Publishers and journals are matched by name, ignoring case. Samples for a journal that we don't hold there are passed over, but a holding at an unknown publisher is a mistake.
+- Two publishers list the same issue if its volume and number are written alike and its dates overlap. With no number, the dates have to be equal.
+- The CSV files need all their columns and may have others. They're in UTF-8, separated by commas, semicolons or tabs.
+- Two publishers can't share a host and port, since they'd share its limit. List them as one.
+- Requests to a publisher are evenly spaced, and even the first waits one interval. Two runs at once don't know of each other, and so could together break a limit.
+- Retry-After is obeyed, and a throttling without it pauses that publisher for a minute. Each throttling doubles the spacing, up to eight times. A pause longer than `--patience` ends that publisher's check.
+- `--patience` applies to each outage, and not to their total.
+- Up to ten redirects are followed, and only on the publisher's own site. Cookies last for one article.
+- A request has 60 seconds, and only the first 8 MB of a response are read. A payment page that's longer than that is undecided.
