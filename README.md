@@ -66,7 +66,7 @@ The markers are exact pieces of text, and each list is optional. An article is o
 ## What's proved, and what's tested
 Proved, for every input:
 - A test finds an issue closed only if its sample was refused twice, and a free article opened just before and just after the second refusal. A refusal is one of the three kinds above, and is never a server error, a 429, a robot check or a page with the full text.
-- An issue is a complaint only if it's inside a subscription's range and that subscription's waiting period has passed. A waiting period holds an issue back for at most a month longer than agreed.
+- An issue is a complaint only if it's inside a subscription's range and that subscription's waiting period has passed. A waiting period, counted from the last day that the issue's date can mean, holds it back for at most a month longer than agreed.
 - An issue counts as tested only if a test of it was recorded. One that's inferred lies between two tested issues with that result, with only untested issues between them.
 - When a journal's check runs to its end, every issue that's due is tested or can be inferred in that way. So no untested issue is left between an open one and a closed one.
 - A request, including a redirect, waits for its turn, and puts off the next one until the limit's whole interval after it ended.
