@@ -237,6 +237,129 @@ test "a subscription fills nothing outside its range, in its waiting period or w
   })
 }
 
+// ## Issues that are partly promised
+
+fn quarterly(issues: Str) -> Site {
+  dates =
+    [2010, 2011, 2012].flat_map(year => { ["03", "06", "09", "12"].map(month => "{year}-{month}") })
+
+  Site { name: "North", issues, dates }
+}
+
+const quarterly_holding = "North,Tides,2010-03-01,2012-12-01,"
+const maybe_outside = "refused, but its date may be outside our range (a page with 'Buy')"
+
+test "a last issue that's partly promised and refused is undecided" {
+  with_sites([quarterly("oooooooooooc")], quarterly_holding, () => {
+    run = run_check("--details details.csv {each("", "--every-issue", "--skip-covered")}")
+    expect run.exit_code == 3
+    expect run.stdout.contains("""
+      COMPLAINTS
+
+      None.
+
+      NOT SETTLED
+
+      North
+        Tides
+          undecided    2012-12 no. 12: {maybe_outside}, at /tides/11
+
+      SUMMARY
+      """)
+    expect details_rows()[12][5..8] == ["undecided", "tested", maybe_outside]
+  })
+}
+
+test "a last issue that's partly promised and opens is open like any other" {
+  with_sites([quarterly("oooooooooooo")], quarterly_holding, () => {
+    run = run_check()
+    expect run.exit_code == 0 and run.stdout.ends_with("12 open (6 tested, 6 inferred)\n")
+  })
+}
+
+test "issues that are dated by their year are all requested if the range splits it" {
+  dates = List.filled_by(8, at => "{2010 + at / 4}")
+  north = Site { name: "North", issues: "c".repeat(8), dates }
+  with_sites([north], "North,Tides,2010-07,2011-06,", () => {
+    run = run_check()
+    expect run.exit_code == 3 and gaps(run).is_empty() and run.stdout.count(maybe_outside) == 8
+  })
+}
+
+// Checks Tides at a site where nothing listens. A sample is its date, volume and number.
+fn check_unreachable(ranges: [Str], samples: [Str]) -> CommandResult {
+  publishers = `{"publishers": [{"name": "North", "site": "http://127.0.0.1:9",`
+    + `"limit": {"requests": 100, "seconds": 1}, "free_articles": ["/free"]}]}`
+  var samples_file = "publisher,journal,date,volume,issue,article\n"
+  for at, sample in samples { samples_file.add("North,Tides,{sample},/a/{at + 1}\n") }
+
+  var run = CommandResult {}
+  with_sites([], ranges.map(range => "North,Tides,{range}").join("\n"), () => {
+    write_file("publishers.json", publishers)
+    write_file("samples.csv", samples_file)
+    run = run_check("--patience 0s")
+  })
+
+  run
+}
+
+const no_complaints = "Access check of 2027-03-01\n\nCOMPLAINTS\n\nNone.\n"
+
+fn stopped_before(unchecked: Str, summary: [Str]) -> CommandResult {
+  failure = "not sent, because the connection failed: connection refused"
+  stdout = """
+    {no_complaints}
+    NOT SETTLED
+
+    North
+      Stopped early, because no free article would open ({failure}).
+      Tides
+        not checked  {unchecked}
+
+    SUMMARY
+
+    North
+      1 request sent
+      Tides
+        {summary.join("\n    ")}
+
+    """
+  CommandResult { exit_code: 3, stdout }
+}
+
+test "an issue that's partly promised is not checked if the check stops first" {
+  by_month = ["2010-03,1,1", "2011-06,2,2", "2012-12,3,4", "2013-03,4,1"]
+  summary = ["3 not settled", "1 not paid for"]
+  expect check_unreachable(["2010-03-01,2012-12-01,"], by_month)
+    == stopped_before("2010-03 vol. 1 no. 1 to 2012-12 vol. 3 no. 4 (3 issues)", summary)
+  expect check_unreachable(["2010-07,2011-06,"], ["2009,1,1", "2010,2,1", "2010,2,2", "2011,3,1"])
+    == stopped_before("2010 vol. 2 no. 1 to 2011 vol. 3 no. 1 (3 issues)", summary)
+  expect check_unreachable(["2010-01,2010-06,", "2010-07,2010-12,"], ["2010,1,1"])
+    == stopped_before("2010 vol. 1 no. 1", ["1 not settled"])
+}
+
+test "an issue that's partly promised has its waiting period" {
+  stdout = """
+    {no_complaints}
+    SUMMARY
+
+    North
+      0 requests sent
+      Tides
+        1 in the waiting period
+        1 not paid for
+
+    """
+  expect check_unreachable(["2010-07,2010-12,P100Y"], ["2010,1,1", "2011,2,1"])
+    == CommandResult { exit_code: 0, stdout }
+}
+
+test "the issues just outside a range of days aren't paid for" {
+  samples = ["2010-03,1,1", "2010-05,1,2", "2010-07,1,3"]
+  expect check_unreachable(["2010-04-01,2010-06-30,"], samples)
+    == stopped_before("2010-05 vol. 1 no. 2", ["1 not settled", "2 not paid for"])
+}
+
 // ## The rules, against sites whose truth is known
 
 type Month = Int where 0 <= it < 30  // counted from January 2025, so that 26 is the current one

@@ -7,6 +7,8 @@ import server/scenarios { FakeResponse, PeerRequest, Peers, peer_address }
 pub data Site {
   name: Text,
   issues: Text,
+  // If there are any, the issues have these dates instead, and are numbered from 1.
+  dates: List<Text> = [],
   // These requests, counted from 0, meet an outage in which every page is forbidden.
   outage: (Int, Int) = (0, 0),
   // This request is told to come back in 100 seconds.
@@ -64,7 +66,10 @@ pub fn publishers_file(sites: [Site]) -> Text {
 pub fn samples_file(sites: [Site]) -> Text {
   var text = "publisher,journal,date,volume,issue,article\n"
   for site in sites {
-    for at in 0..site.issues.size { text.add("{site.name},Tides,{month_at(at)},,,/tides/{at}\n") }
+    for at in 0..site.issues.size {
+      issue = if site.dates.is_empty() { "{month_at(at)},," } else { "{site.dates[at]},,{at + 1}" }
+      text.add("{site.name},Tides,{issue},/tides/{at}\n")
+    }
   }
 
   text
