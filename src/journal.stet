@@ -27,6 +27,18 @@ pub spec fn is_owed(promises: [Promise], date: Period, today: Date) -> Bool {
   any promise in promises { promise.standing(date, today) is :due }
 }
 
+// Whether some subscription pays for a day that this date can mean.
+spec fn may_be_paid_for(promises: [Promise], date: Period, today: Date) -> Bool {
+  any promise in promises { promise.covers_some(date, today) }
+}
+
+// Whether one of those has had its waiting period pass.
+spec fn may_be_owed(promises: [Promise], date: Period, today: Date) -> Bool {
+  any promise in promises {
+    promise.covers_some(date, today) and promise.has_waited(date, today)
+  }
+}
+
 fn best_standing(promises: [Promise], date: Period, today: Date) -> Standing {
   if promises.any(promise => promise.standing(date, today) is :due) { return :due }
   if promises.any(promise => promise.standing(date, today) is :waiting) { return :waiting }
@@ -124,6 +136,17 @@ pub fn Journal.statuses(self) -> List<Status> {
   claim every at, status in result {
     (status is :unchecked | :inferred(_) | :tested(_))
       == is_owed(@promises, @entries[at].listing.issue.date, @today)
+  }
+
+  // No issue that we may pay for is written off, or kept waiting once it may be owed.
+  claim every at, status in result {
+    (status is :not_paid_for)
+      == not may_be_paid_for(@promises, @entries[at].listing.issue.date, @today)
+  }
+
+  claim every at, status in result {
+    (status is :unchecked | :inferred(_) | :tested(_))
+      == may_be_owed(@promises, @entries[at].listing.issue.date, @today)
   }
 
   claim every at, status in result {

@@ -107,6 +107,19 @@ fn check_all(take audits: List<Audit>, options: Options) -> List<Outcome> {
 }
 
 fn exit_for(outcomes: [Outcome]) -> Exit {
+  // All is well only if every issue is open here or elsewhere, or isn't owed to us even in part.
+  claim if result is :all_open {
+    every outcome in outcomes {
+      every journal in outcome.journals {
+        every row in journal.rows {
+          row.status.verdict() == :open
+            or row.filled_by is not none
+            or row.status is :waiting | :not_paid_for
+        }
+      }
+    }
+  }
+
   if outcomes.any(outcome => outcome.count(row => row.is_complaint()) > 0) { return :complaints }
   if outcomes.all(outcome => outcome.journals.all(journal => journal.is_settled())) {
     :all_open

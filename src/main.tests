@@ -1,5 +1,6 @@
 // These tests run the real main against fake publishers, on a simulated network and clock.
 import csv
+import time { Date }
 import server/scenarios {
   CommandResult, Peers, peer_address, read_file, run_command, set_peer, start_command, wait,
   write_file,
@@ -437,5 +438,109 @@ test "whatever fails, no issue is wrongly said to be open or closed" {
       truth = if (north.issues + south.issues)[at] == 'o' { "open" } else { "closed" }
       expect row[5] == truth or row[5] == "undecided" or row[5] == "not checked"
     }
+  })
+}
+
+// ## Ranges and dates of any exactness, against a model that goes through them day by day
+
+// The choices are few, so that ranges, walls and issues often meet.
+type Choice = Int where 0 <= it < 3
+data DrawnDate { year: Choice, month: Choice, day: Choice, exactness: Choice }
+
+fn DrawnDate.written(self) -> Text {
+  day = ["01-01", "01-15", "01-31", "06-01", "06-15", "06-30", "12-01", "12-15", "12-31"]
+  "{2025 + @year}-{day[3 * @month + @day]}".first_bytes([4, 7, 10][@exactness])
+}
+
+// What each embargo comes to on 2027-03-01.
+table Wall | notation: Str | first_promised: Str | first_withheld: Str {
+  no_wall  | ""            | ""                  | "2027-03-01"
+  p_months | "P9M"         | ""                  | "2026-06-01"
+  p_days   | "P75D"        | ""                  | "2026-12-16"
+  r_years  | "R2Y"         | "2026-01-01"        | "2027-03-01"
+  r_months | "R10M"        | "2026-06-01"        | "2027-03-01"
+  r_days   | "R77D"        | "2026-12-15"        | "2027-03-01"
+  both     | "R22M;P1Y"    | "2025-06-01"        | "2026-03-01"
+}
+
+type DrawnRows = List<(DrawnDate?, DrawnDate?, Wall)> where 1 <= it.size <= 3
+type DrawnIssues = List<(DrawnDate, Access)> where it.size <= 6
+
+data ModelRow { from: Text, to: Text, wall: Wall }
+
+fn ModelRow.promises(self, day: Str) -> Bool {
+  day >= @from and day.first_bytes(@to.size) <= @to and day >= @wall.first_promised
+}
+
+// The program refuses a range that ends before it begins, so such a one is turned around.
+fn model_rows(drawn: DrawnRows) -> List<ModelRow> {
+  drawn.map(((first, second, wall)) => {
+    (from, to) = (first?.written() else "", second?.written() else "")
+    if from.first_bytes(to.size) <= to {
+      ModelRow { from, to, wall }
+    } else {
+      ModelRow { from: to, to: from, wall }
+    }
+  })
+}
+
+fn days_meant_by(date: Str) -> List<Text> {
+  year = time.Year(date.first_bytes(4).to_int() else panic("that's a year"))
+  days = Date { year, month: 1, day: 1 }.through(Date { year, month: 12, day: 31 })
+  days.map(day => "{day}").filter(day => day.starts_with(date))
+}
+
+type Promised = never_promised | later | in_part | in_full
+
+fn how_promised(date: Str, rows: [ModelRow]) -> Promised {
+  days = days_meant_by(date)
+  promising = rows.filter(row => days.any(day => row.promises(day)))
+  waited = promising.filter(row => days.all(day => day < row.wall.first_withheld))
+  if waited.any(row => days.all(day => row.promises(day))) { return :in_full }
+  if not waited.is_empty() { return :in_part }
+  if promising.is_empty() { :never_promised } else { :later }
+}
+
+fn with_drawn_journal(rows: [ModelRow], issues: DrawnIssues, scene: fn()) {
+  north = Site {
+    name: "North",
+    issues: issues.map(((_, access)) => access.letter).join(""),
+    dates: issues.map(((date, _)) => date.written()),
+  }
+
+  holdings = rows.map(row => "North,Tides,{row.from},{row.to},{row.wall.notation}")
+  with_sites([north], holdings.join("\n"), scene)
+}
+
+test "every issue is treated as the days that its date can mean call for" (
+  drawn: DrawnRows,
+  issues: DrawnIssues,
+) {
+  rows = model_rows(drawn)
+  with_drawn_journal(rows, issues, () => {
+    run = run_check("--details details.csv")
+    details = details_rows()[1..]
+    expect details.size == issues.size
+    for detail in details {
+      (result, basis) = (detail[5], detail[6])
+      at = (detail[4].to_int() else panic("that's a number")) - 1
+      (date, access) = issues[at]
+      promised = how_promised(date.written(), rows)
+      was_requested = Peers.sites[0].requests.any(((_, path)) => path == "tides/{at}")
+      expect was_requested == (basis == "tested")
+      match promised {
+        :never_promised => expect result == "not paid for" and not was_requested
+        :later => expect result == "waiting period" and not was_requested
+        :in_part => {
+          expect was_requested and result == if access is :served { "open" } else { "undecided" }
+          expect (detail[7] == maybe_outside) == (access is :refused)
+        }
+        :in_full => expect basis == "inferred" or (was_requested and result == access.result)
+      }
+
+      if run.exit_code == 0 and promised is :in_part | :in_full { expect result == "open" }
+    }
+
+    expect (run.exit_code == 1) == details.any(detail => detail[5] == "closed")
   })
 }

@@ -15,9 +15,36 @@ pub data Promise { from: Period? = none, to: Period? = none, embargo: Embargo = 
 
 pub type Standing = not_paid_for | waiting | due
 
+// Whether a subscription pays for what came out on this day, with or without a wait.
+pub spec fn Promise.covers(self, day: Date, today: Date) -> Bool {
+  (if @from is some(from) { from.first_day() <= day })
+    and (if @to is some(to) { day <= to.last_day() })
+    and (if @embargo.only_newest is some(span) { is_among_newest(day, span, today) })
+}
+
+pub spec fn Promise.covers_some(self, issue: Period, today: Date) -> Bool {
+  any day: Date {
+    issue.first_day() <= day <= issue.last_day() and @covers(day, today)
+  }
+}
+
+pub spec fn Promise.covers_all(self, issue: Period, today: Date) -> Bool {
+  every day: Date {
+    if issue.first_day() <= day <= issue.last_day() { @covers(day, today) }
+  }
+}
+
+pub spec fn Promise.has_waited(self, issue: Period, today: Date) -> Bool {
+  not is_waiting(issue.last_day(), @embargo.withheld, today)
+}
+
 // An issue that's dated only by its month or year may have come out on any day of it, so it's due
 // only if it would be on every one of them.
 pub fn Promise.standing(self, issue: Period, today: Date) -> Standing {
+  // No issue that we may pay for is written off, and none that we may not pay for is due.
+  claim (result is :not_paid_for) == not @covers_some(issue, today)
+  claim (result is :due) == (@covers_all(issue, today) and @has_waited(issue, today))
+
   claim (result is not :not_paid_for)
     == ((if @from is some(from) { from.first_day() <= issue.first_day() })
       and (if @to is some(to) { issue.last_day() <= to.last_day() })
