@@ -7,17 +7,21 @@
 
 ## Rules that must always hold
 1. An issue is called closed only after an explicit refusal while the site was otherwise working. An outage never becomes a complaint.
-2. An issue inside its waiting period, or one that we don't pay for, is never reported as missing.
+2. An issue that we may not pay for, or that may still be in its waiting period, is never called closed and is never a complaint.
 3. I can always tell which issues were tested. Any other is only inferred between two tested issues that agree.
 4. Each change between open and closed issues is narrowed down to two neighbors.
 5. No publisher is asked faster than its limit allows, or during a pause that it asked for.
 6. A gap is left off the complaint list only if I ask for that, and only if readers can really get the issue elsewhere.
 7. What couldn't be checked is said to be unchecked, and never passes for open.
+8. An issue is called "not paid for" only if no row promises any day that its date can mean.
+9. The exit code is 0 only if every listed issue that's promised, even in part, and is past its waiting period is open, or is left out because it opened elsewhere.
 
 ## Other rules
 - Today is the date in UTC when the run starts.
-- An issue dated only by its year or month is due only if every day of that period is promised and has passed its waiting period. With no embargo, it still waits until that period is over.
-- The first samples are both ends of each promised stretch, and the middle issue of each year, since a year's first issue is often free.
+- An issue dated only by its year or month is due only if one row promises every day of that period, and all have passed its waiting period. With no embargo, it still waits until that period is over.
+- A partly promised issue that no row makes due waits until a row that partly promises it has had its waiting period pass. That's counted from the last day that the issue's date can mean, even if the range ends sooner.
+- A partly promised issue that opens can fill a gap at another publisher. One that's refused stays undecided, even if it opens elsewhere.
+- The first samples are both ends of each stretch of issues that are due, and the middle issue of each year, since a year's first issue is often free.
 - One sample speaks for its issue: the first that is clearly open or closed.
 - An issue whose samples give no clear answer is undecided. Nothing is inferred from it, so its neighbors are tested too.
 - A sample gets three attempts if the site fails or the answers disagree.

@@ -63,18 +63,26 @@ The markers are exact pieces of text, and each list is optional. An article is o
     Northfield Press,Journal of Tides,2004-06,5,2,/tides/5/2
     Northfield Press,Journal of Tides,2004-09,5,3,https://north.example/tides/5/3
 
+**The dates can't always show whether we pay for an issue.** An issue is *partly promised* if a row promises some of the days that its date can mean, but not all, as with the issue `2012-12` and a range that ends on `2012-12-01`. The edge of a rolling window counts too, and rows aren't added together. Unless another row makes it due, such an issue is always requested once its waiting period is over, and never inferred. If it opens, it's open. If it's refused, it's no complaint, and is listed under NOT SETTLED:
+
+    undecided    2012-12 vol. 3 no. 4: refused, but its date may be outside our range (HTTP 403), at https://north.example/tides/3/4
+
+More exact dates settle it. Give the issue's day in samples.csv, or, if we pay for all of that month, end the range at `2012-12`.
+
 ## What's proved, and what's tested
 Proved, for every input:
 - A test finds an issue closed only if its sample was refused twice, and a free article opened just before and just after the second refusal. A refusal is one of the three kinds above, and is never a server error, a 429, a robot check or a page with the full text.
-- An issue is a complaint only if it's inside a subscription's range and that subscription's waiting period has passed. A waiting period, counted from the last day that the issue's date can mean, holds it back for at most a month longer than agreed.
+- An issue is "not paid for" exactly if no row promises any day that its date can mean.
+- An issue is called closed, or is a complaint, only if one subscription promises every day that its date can mean, and that subscription's waiting period has passed. A waiting period, counted from the last day that the issue's date can mean, holds it back for at most a month longer than agreed.
 - An issue counts as tested only if a test of it was recorded. One that's inferred lies between two tested issues with that result, with only untested issues between them.
-- When a journal's check runs to its end, every issue that's due is tested or can be inferred in that way. So no untested issue is left between an open one and a closed one.
+- When a journal's check runs to its end, every issue that's due is tested or can be inferred in that way. So no untested issue is left between an open one and a closed one. Every issue that's only partly promised and is past its waiting period is tested, and such an issue is never inferred.
+- The results count as all being well only if each issue that's promised, even in part, and is past its waiting period is open or marked as filled. Turning that into exit code 0 is only tested.
 - A request, including a redirect, waits for its turn, and puts off the next one until the limit's whole interval after it ended.
 - A closed issue is marked as filled only if another publisher's test of the same issue found it open.
 
 Only tested:
-- Reading the files, the days that a year or a month covers, rolling windows such as `R10Y`, and which issues are the same at two publishers.
+- Reading the files, the days that a year or a month covers, the day on which a rolling window such as `R10Y` begins, and which issues are the same at two publishers.
 - That articles and refusals are recognized at all, the choice of samples, pauses and waiting out an outage.
 - The wording of the report and the CSV, the exit codes and Ctrl-C.
 
-The tests run the whole program against fake publishers, which check the request limit at every call, with an outage or a pause at each point in turn and with simulated faults. A script runs the built program over real sockets, on 40 publishers and 144,000 issues. It hasn't been tried on a real publisher's site, or over https.
+The tests run the whole program against fake publishers, which check the request limit at every call, with an outage or a pause at each point in turn and with simulated faults. Drawn ranges and dates are compared with a model that goes through them day by day. A script runs the built program over real sockets, on 40 publishers and 144,000 issues. It hasn't been tried on a real publisher's site, or over https.

@@ -18,8 +18,10 @@ pub type Journal {
   pub readonly entries: List<Entry>,
 }
   claim every entry in @entries {
-    (entry.standing is :due) == is_owed(@promises, entry.listing.issue.date, @today)
-      and (if entry.finding is not none { entry.standing is :due })
+    entry.standing == best_standing(@promises, entry.listing.issue.date, @today)
+      and (if entry.finding is some(finding) {
+        entry.standing is :due or (entry.standing is :partly_due and finding.verdict is not :closed)
+      })
   }
 
 // Whether some subscription pays for an issue of this date, and its waiting period is over.
@@ -39,8 +41,14 @@ spec fn may_be_owed(promises: [Promise], date: Period, today: Date) -> Bool {
   }
 }
 
+// Each promise is taken alone, so two that each cover a part of a date don't make it due.
 fn best_standing(promises: [Promise], date: Period, today: Date) -> Standing {
+  claim (result is :due) == is_owed(promises, date, today)
+  claim (result is :due | :partly_due) == may_be_owed(promises, date, today)
+  claim (result is not :not_paid_for) == may_be_paid_for(promises, date, today)
+
   if promises.any(promise => promise.standing(date, today) is :due) { return :due }
+  if promises.any(promise => promise.standing(date, today) is :partly_due) { return :partly_due }
   if promises.any(promise => promise.standing(date, today) is :waiting) { return :waiting }
   :not_paid_for
 }
@@ -60,7 +68,11 @@ pub fn Journal.new(
 
 fn Entry.mark(self) -> Mark {
   if @finding is some(finding) { return :tested(finding.verdict) }
-  if @standing is :due { :untested } else { :not_due }
+  match @standing {
+    :due => :untested
+    :partly_due => :must_test
+    :waiting | :not_paid_for => :not_due
+  }
 }
 
 pub fn Journal.marks(self) -> List<Mark> { @entries.map(entry => entry.mark()) }
@@ -102,19 +114,28 @@ fn Journal.yearly_samples(self) -> List<Size> {
 fn Journal.is_due(self, at: Int) -> Bool { @entries.get(at)?.standing == :due }
 fn Journal.year_at(self, at: Int) -> Int { @entries[at].listing.issue.date.year_number() }
 
-// Tests the wanted issues that are due, and then narrows each change between neighboring results.
-// If the visit is stopped, what was found so far is kept.
+// Tests the wanted issues that are due and all that are partly due, and narrows each change between
+// neighboring results. If the visit is stopped, what was found so far is kept.
 pub fn Journal.check(edit self, edit prober: Prober, wanted: [Size]) {
   claim if succeeds { search.next_test(@marks()) is none }
+  claim if succeeds {
+    every entry in @entries {
+      if entry.standing is :partly_due { entry.finding is not none }
+    }
+  }
 
   for at in wanted { @test_issue(edit prober, at) }
   while search.next_test(@marks()) is some(at) { @test_issue(edit prober, at) }
 }
 
 fn Journal.test_issue(edit self, edit prober: Prober, at: Size) {
-  if @entries[at].mark() is not :untested { return }
+  if @entries[at].mark() is not :untested | :must_test { return }
   finding = prober.examine(@entries[at].listing.samples)
-  @entries[at].finding = finding
+  @entries[at].finding = if @entries[at].standing is :due {
+    finding
+  } else {
+    finding.if_partly_promised()
+  }
 }
 
 pub type Status = not_paid_for | waiting | unchecked | inferred(Verdict) | tested(Finding)
@@ -131,11 +152,11 @@ pub fn Status.verdict(self) -> Verdict? {
 pub fn Journal.statuses(self) -> List<Status> {
   claim result.size == @entries.size
 
-  // Nothing is said to be open or closed unless it's owed to us today, and all that is owed shows
-  // up.
+  // Nothing is inferred, or said to be closed, unless it's surely owed to us today.
   claim every at, status in result {
-    (status is :unchecked | :inferred(_) | :tested(_))
-      == is_owed(@promises, @entries[at].listing.issue.date, @today)
+    if status is :inferred(_) or status.verdict() == :closed {
+      is_owed(@promises, @entries[at].listing.issue.date, @today)
+    }
   }
 
   // No issue that we may pay for is written off, or kept waiting once it may be owed.
@@ -167,6 +188,7 @@ pub fn Journal.statuses(self) -> List<Status> {
       (some(finding), _) => :tested(finding)
       (none, :not_paid_for) => :not_paid_for
       (none, :waiting) => :waiting
+      (none, :partly_due) => :unchecked
       (none, :due) => if search.infer(marks, at) is some(verdict) {
         :inferred(verdict)
       } else {

@@ -66,6 +66,26 @@ test "a waiting period doesn't hide what another subscription promises" {
   expect checked("cccccccc", promises) == "CCwwwCCC"
 }
 
+test "an issue that's partly promised is requested, and its refusal is no gap" {
+  promises = [promise_of("2025-01-15", "2025-06-15"), promise_of("2025-06-16", "2025-12-01")]
+  expect checked("cccccccccccc", promises) == "?CcCC?CcCcC?"
+}
+
+test "an issue that's partly promised is ordinary only if another row makes it due" {
+  partly = promise_of("2025-01-15", "")
+  expect checked("cc", [partly, promise_of("2025", "")]) == "CC"
+  expect checked("cc", [partly, promise_of("2025", "", "P9Y")]) == "?C"
+}
+
+test "an issue that's partly promised isn't inferred, even if the site stops answering" {
+  var journal = monthly("ooo", [promise_of("", "2025-02-10"), promise_of("2025-02-11", "")])
+  var prober = Prober.new(Visitor.new(north(), 1m))
+  web.Http.replies = List.filled(3, web.reply(200, "Full text"))
+  web.Http.by_url = Map()
+  expect journal.check(edit prober, journal.first_samples()) fails Stopped { .. }
+  expect picture(journal) == "O.O"
+}
+
 test "what was found is kept when the site stops answering" {
   var journal = monthly("oooooooooooo", [Promise {}])
   var prober = Prober.new(Visitor.new(north(), 1m))

@@ -278,6 +278,15 @@ test "a last issue that's partly promised and opens is open like any other" {
   })
 }
 
+test "an issue that's partly promised fills a gap if it opens, but is no gap to fill" {
+  both = [Site { name: "North", issues: "cc" }, Site { name: "South", issues: "oo" }]
+  with_sites(both, "North,Tides,2025,2025-02-15,\nSouth,Tides,2025-01-15,2025,", () => {
+    expect run_check("--skip-covered --details details.csv").exit_code == 3
+    expect details_rows()[1..].map(row => "{row[5]}|{row[10]}")
+      == ["closed|South", "undecided|", "open|", "open|"]
+  })
+}
+
 test "issues that are dated by their year are all requested if the range splits it" {
   dates = List.filled_by(8, at => "{2010 + at / 4}")
   north = Site { name: "North", issues: "c".repeat(8), dates }

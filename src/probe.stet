@@ -15,6 +15,13 @@ pub type Finding {
   pub readonly at: Moment,
 }
 
+// A refusal shows no fault if the issue may be one that we don't pay for.
+pub fn Finding.if_partly_promised(take self) -> Finding {
+  if @verdict is not :closed { return self }
+  detail = "refused, but its date may be outside our range ({@detail})"
+  Finding { ..self, verdict: :undecided, detail }
+}
+
 // `free` is the free article that worked last. It's none at first, and after the site has failed.
 pub type Prober { pub readonly visitor: Visitor, free: Article? = none }
 

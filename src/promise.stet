@@ -13,7 +13,9 @@ pub data Embargo { withheld: Span? = none, only_newest: Span? = none }
 // A missing `from` or `to` leaves the range open at that end.
 pub data Promise { from: Period? = none, to: Period? = none, embargo: Embargo = Embargo {} }
 
-pub type Standing = not_paid_for | waiting | due
+// An issue is `partly_due` if its waiting period is over, but only some of the days that its date
+// can mean are promised. The dates can't show whether we pay for it.
+pub type Standing = not_paid_for | waiting | partly_due | due
 
 // Whether a subscription pays for what came out on this day, with or without a wait.
 pub spec fn Promise.covers(self, day: Date, today: Date) -> Bool {
@@ -38,31 +40,29 @@ pub spec fn Promise.has_waited(self, issue: Period, today: Date) -> Bool {
   not is_waiting(issue.last_day(), @embargo.withheld, today)
 }
 
-// An issue that's dated only by its month or year may have come out on any day of it, so it's due
-// only if it would be on every one of them.
+// An issue that's dated only by its month or year may have come out on any day of it. So it's due
+// only if it would be on every one of them, and paid for if it would be on any.
 pub fn Promise.standing(self, issue: Period, today: Date) -> Standing {
   // No issue that we may pay for is written off, and none that we may not pay for is due.
   claim (result is :not_paid_for) == not @covers_some(issue, today)
   claim (result is :due) == (@covers_all(issue, today) and @has_waited(issue, today))
+  claim if result is not :not_paid_for { (result is :waiting) == not @has_waited(issue, today) }
 
-  claim (result is not :not_paid_for)
-    == ((if @from is some(from) { from.first_day() <= issue.first_day() })
-      and (if @to is some(to) { issue.last_day() <= to.last_day() })
-      and (if @embargo.only_newest is some(span) {
-        is_among_newest(issue.first_day(), span, today)
-      }))
-
-  claim if result is not :not_paid_for {
-    (result is :waiting) == is_waiting(issue.last_day(), @embargo.withheld, today)
+  // The promised days are unbroken, so two of the issue's days speak for all of them.
+  latest = if @to is some(to) { min(issue.last_day(), to.last_day()) } else { issue.last_day() }
+  if latest < issue.first_day() or not @has_begun_by(latest, today) { return :not_paid_for }
+  if is_waiting(issue.last_day(), @embargo.withheld, today) { return :waiting }
+  if latest == issue.last_day() and @has_begun_by(issue.first_day(), today) {
+    :due
+  } else {
+    :partly_due
   }
+}
 
-  if @from is some(from) and issue.first_day() < from.first_day() { return :not_paid_for }
-  if @to is some(to) and issue.last_day() > to.last_day() { return :not_paid_for }
-  if @embargo.only_newest is some(span) and not is_among_newest(issue.first_day(), span, today) {
-    return :not_paid_for
-  }
-
-  if is_waiting(issue.last_day(), @embargo.withheld, today) { :waiting } else { :due }
+// Whether a day is neither before the range nor too old for its rolling window.
+fn Promise.has_begun_by(self, day: Date, today: Date) -> Bool {
+  if @from is some(from) and day < from.first_day() { return false }
+  is_among_newest(day, @embargo.only_newest else return true, today)
 }
 
 // An issue that isn't out yet is waiting too, even with no embargo.

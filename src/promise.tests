@@ -15,9 +15,25 @@ test "a range includes all of its first and last years" {
   expect standing(each("1994-12-31", "2001-01"), from: "1995", to: "2000") is :not_paid_for
 }
 
-test "an issue that may lie outside the range isn't promised" {
-  expect standing("1995", from: "1995-07") is :not_paid_for
-  expect standing("2000-06", to: "2000-06-15") is :not_paid_for
+test "an issue that may lie outside the range is only partly due" {
+  expect standing("1995", from: each("1995-01-02", "1995-07", "1995-12-31")) is :partly_due
+  expect standing("2000-06", to: each("2000-06-01", "2000-06-15", "2000-06-29")) is :partly_due
+  expect standing("2000", from: "2000-06-15", to: "2000-06-15") is :partly_due
+}
+
+test "the edge of a rolling window can split an issue's date too" {
+  expect standing("2025", embargo: "R18M") is :partly_due
+  expect standing("2027-02", embargo: "R11D") is :partly_due
+
+  // The window begins in October. The range and the window have to share a day.
+  expect standing("2025", to: "2025-10-01", embargo: "R18M") is :partly_due
+  expect standing("2025", to: "2025-09", embargo: "R18M") is :not_paid_for
+}
+
+test "an issue that's partly promised waits from its own last day, and not the range's" {
+  expect standing("2026", to: "2026-01", embargo: "P3M") is :waiting
+  expect standing("2026", to: "2026-01", embargo: "P2M") is :partly_due
+  expect standing("2027", to: "2027-01") is :waiting
 }
 
 test "an issue that may not be out yet is waiting" {

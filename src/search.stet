@@ -1,7 +1,9 @@
 // Finds the edges of gaps by bisection. It sees a journal as one mark for each issue, oldest first.
 
 pub type Verdict = open | closed | undecided
-pub type Mark = not_due | untested | tested(Verdict)
+
+// An `untested` issue may be inferred from its neighbors, but one that's `must_test` never is.
+pub type Mark = not_due | untested | must_test | tested(Verdict)
 
 // Whether the nearest tests on both sides of an untested issue gave this verdict, with nothing but
 // untested issues between them.
@@ -32,10 +34,15 @@ pub fn infer(marks: [Mark], at: Size) -> Verdict? {
   agreement(marks, left, end_of_run(marks, at))
 }
 
-// The middle of the first run of untested issues that can't be inferred, or none if the search is
-// over. Nothing is inferred from an undecided test, so the issues beside one get tested too.
+// An issue that must be tested, or the middle of a run of untested issues that can't be inferred,
+// or none if the search is over. Nothing is inferred from an undecided test, so the issues beside
+// one get tested too.
 pub fn next_test(marks: [Mark]) -> Size? {
-  claim if result is some(at) { at < marks.size and marks[at] is :untested }
+  claim if result is some(at) { at < marks.size and marks[at] is :untested | :must_test }
+  claim if result is none {
+    every mark in marks { mark is not :must_test }
+  }
+
   claim if result is none {
     every at in 0..marks.size {
       if marks[at] is :untested {
@@ -47,6 +54,7 @@ pub fn next_test(marks: [Mark]) -> Size? {
   var start = 0
   while start < marks.size {
     end = end_of_run(marks, start)
+    if marks.get(end) == :must_test { return end }
     if end > start and agreement(marks, start - 1, end) is none { return (start + end) / 2 }
     start = end + 1
   }

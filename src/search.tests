@@ -4,6 +4,7 @@ fn marks_of(picture: Str) -> List<Mark> {
     'C' => Mark.tested(:closed)
     'U' => Mark.tested(:undecided)
     '.' => Mark.untested
+    '!' => Mark.must_test
     else => Mark.not_due
   })
 }
@@ -12,13 +13,14 @@ expect infer(marks_of("O..O"), 1) == :open
 expect infer(marks_of("OC.C"), 2) == :closed
 
 test "nothing is inferred unless both sides agree" {
-  expect infer(marks_of(each("O.C", "C.", "..C", "C.-C", "C.UC", "U.U")), 1) is none
+  expect infer(marks_of(each("O.C", "C.", "..C", "C.-C", "C.UC", "U.U", "C.!C")), 1) is none
 }
 
 expect next_test(marks_of("")) is none
 expect next_test(marks_of("O..OC.C-U")) is none
 expect next_test(marks_of("O..O.....C")) == 6
 expect next_test(marks_of("U.U")) == 1
+expect next_test(marks_of("O!O")) == 1
 
 // Searches a journal whose true verdicts are known, starting from tests of its two ends.
 fn search(truth: [Verdict]) -> List<Mark> {
