@@ -100,3 +100,20 @@ test "promised years with no issue listed are named" {
   expect monthly("o", [promise_of("", "", "P1Y")]).unlisted_years() == [2026]
   expect monthly("o", [promise_of("2025", "2025")]).unlisted_years().is_empty()
 }
+
+test "an issue is its year's sample unless it's not paid for" {
+  expect monthly("o", [promise_of(each("2025-02", ""), "2025", "R26M")]).unlisted_years() == [2025]
+  expect monthly("o", [promise_of("2025-01-15", "2025")]).unlisted_years().is_empty()
+
+  // The year's only issue is in one row's waiting period, and the other row makes the year due.
+  promises = [promise_of("2025", "2025", "P9Y"), promise_of("2025-07", "2025")]
+  expect monthly("o", promises).unlisted_years().is_empty()
+}
+
+test "a year needs a sample even if only a day of it is promised" {
+  expect monthly("o", [promise_of("2024-12-31", "2026-01-01")]).unlisted_years() == [2024, 2026]
+}
+
+test "a range with no first date needs a sample even if it ends before all that's listed" {
+  expect monthly("o", [promise_of("", "2020")]).unlisted_years() == [2020]
+}

@@ -370,6 +370,33 @@ test "the issues just outside a range of days aren't paid for" {
     == stopped_before("2010-05 vol. 1 no. 2", ["1 not settled", "2 not paid for"])
 }
 
+// ## Promised years with no sample
+
+test "a sample that we don't pay for doesn't hide an unchecked year" {
+  stdout = """
+    {no_complaints}
+    NOT SETTLED
+
+    North
+      Tides
+        no sample article is listed for 2010
+
+    SUMMARY
+
+    North
+      0 requests sent
+      Tides
+        1 not paid for
+
+    """
+  (range, sample) = each(
+    ("2010-07,2010-12,", "2010-03,1,1"),
+    ("2010-07-05,2010-07-20,", "2010-03,1,1"),
+    (",2010,", "2015-03,6,1"),
+  )
+  expect check_unreachable([range], [sample]) == CommandResult { exit_code: 3, stdout }
+}
+
 // ## The rules, against sites whose truth is known
 
 type Month = Int where 0 <= it < 30  // counted from January 2025, so that 26 is the current one
