@@ -580,3 +580,35 @@ test "every issue is treated as the days that its date can mean call for" (
     expect (run.exit_code == 1) == details.any(detail => detail[5] == "closed")
   })
 }
+
+test "a year is named exactly if it's promised and has no sample that we may pay for" (
+  drawn: DrawnRows,
+  issues: DrawnIssues,
+) {
+  rows = model_rows(drawn)
+  dates = issues.map(((date, _)) => date.written())
+  samples = dates.filter(date => how_promised(date, rows) is not :never_promised)
+  known = (dates + rows.flat_map(row => [row.from, row.to])).filter(date => not date.is_empty())
+  years: List<Text> = ["2025", "2026", "2027"]
+  unlisted = years.filter(year => {
+    months = List.filled_by(12, at => "{year}-{(at + 1).zero_pad(2)}")
+    known.any(date => date.first_bytes(4) <= year)
+      and not samples.any(date => date.starts_with(year))
+      and months.any(month => how_promised(month, rows) is :in_part | :in_full)
+  })
+
+  with_drawn_journal(rows, issues, () => {
+    run = run_check()
+    named = run.stdout.cut_text("no sample article is listed").1?.cut('\n').0
+    if issues.is_empty() {
+      expect named == ""
+    } else if unlisted.is_empty() {
+      expect named is none
+    } else {
+      expect named?.replace("2025 to 2027", "2025, 2026, 2027").replace(" to", ",")
+        == " for {unlisted.join(", ")}"
+    }
+
+    if named is not none { expect run.exit_code != 0 }
+  })
+}
