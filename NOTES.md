@@ -25,7 +25,8 @@
 - One sample speaks for its issue: the first that is clearly open or closed.
 - An issue whose samples give no clear answer is undecided. Nothing is inferred from it, so its neighbors are tested too.
 - A sample gets three attempts if the site fails or the answers disagree.
-- Only listed issues are checked or inferred. A promised year with none listed is reported as not settled.
+- Only listed issues are checked or inferred. A promised year with none listed is reported as not settled. An issue that's not paid for doesn't count as its year's sample, but one that's partly promised or in the waiting period does.
+- A year needs a sample once one of its months is promised, even in part, and is past its waiting period. A range with no first date begins with the earliest year that any of the journal's samples or rows names.
 - Publishers and journals are matched by name, ignoring case. Samples for a journal that we don't hold there are passed over, but a holding at an unknown publisher is a mistake.
 - Two publishers list the same issue if its volume and number are written alike and its dates overlap. With no number, the dates have to be equal.
 - The CSV files need all their columns and may have others. They're in UTF-8, separated by commas, semicolons or tabs.

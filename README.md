@@ -82,7 +82,7 @@ Proved, for every input:
 
 Only tested:
 - Reading the files, the days that a year or a month covers, the day on which a rolling window such as `R10Y` begins, and which issues are the same at two publishers.
-- That articles and refusals are recognized at all, the choice of samples, pauses and waiting out an outage.
+- That articles and refusals are recognized at all, the choice of samples, which promised years have no sample, pauses and waiting out an outage.
 - The wording of the report and the CSV, the exit codes and Ctrl-C.
 
 The tests run the whole program against fake publishers, which check the request limit at every call, with an outage or a pause at each point in turn and with simulated faults. Drawn ranges and dates are compared with a model that goes through them day by day. A script runs the built program over real sockets, on 40 publishers and 144,000 issues. It hasn't been tried on a real publisher's site, or over https.

@@ -201,17 +201,23 @@ pub fn Journal.statuses(self) -> List<Status> {
 }
 
 // The years that are promised, at least in part, but that can't be checked since no issue of theirs
-// is listed. A promise with no first date begins with the earliest year that's known.
+// that we may pay for is listed. A promise with no first date begins with the earliest year that
+// any issue or promise names.
 pub fn Journal.unlisted_years(self) -> List<time.Year> {
-  listed = Set.of(@entries.map(entry => entry.listing.issue.date.year_number()))
-  starts = @promises.filter_map(promise => promise.from?.year_number())
-  earliest = (listed.keys() + starts).min() else return []
+  dates = @entries.map(entry => entry.listing.issue.date)
+    + @promises.filter_map(promise => promise.from else promise.to)
+  earliest = dates.map(date => date.year_number()).min() else return []
+
+  var listed = Set<time.Year>()
+  for entry in @entries {
+    if entry.standing is not :not_paid_for { listed.add(entry.listing.issue.date.year_number()) }
+  }
 
   var years = List<time.Year>()
   for year in earliest..=@today.year {
     if listed.has(year) { continue }
     months = YearMonth { year, month: 1 }.through(YearMonth { year, month: 12 })
-    if months.any(month => best_standing(@promises, :month(month), @today) is :due) {
+    if months.any(month => best_standing(@promises, :month(month), @today) is :due | :partly_due) {
       years.push(year)
     }
   }
