@@ -1,9 +1,7 @@
 # Notes
 
 ## Open questions
-- **Two subscriptions to one journal at one publisher, and only one has a waiting period.** A waiting period is taken as a term of its own subscription. So an issue that the other one promises today is checked, and can be complained about. Otherwise a back-file deal would hide every fault in the current subscription.
-- **When does a waiting period end?** Agreements count in different ways, so the later reading is used: `P6M` withholds the current month and the six before it, and `P1Y` is `P12M`. A wall that counts whole calendar years and leaves out the current one has to be written with one year more.
-- **When does another subscription "fill" a gap?** Only when that very issue was requested from the other publisher, and opened. A promise isn't enough, since broken promises are what the program looks for.
+- **Does a year need a sample if only a few of its days are promised?** It does, so a range that ends on `2012-01-01` is not settled until an issue of 2012 that we may pay for is listed. Vendors often give an annual's last issue that way. If the journal had no issue in those days, the range has to be shortened, or, at a rolling window's edge, the line stays until the window moves on.
 
 ## Rules that must always hold
 1. An issue is called closed only after an explicit refusal while the site was otherwise working. An outage never becomes a complaint.
@@ -18,6 +16,9 @@
 
 ## Other rules
 - Today is the date in UTC when the run starts.
+- A waiting period belongs to its own subscription. An issue that another one promises today is checked, and can be complained about.
+- A waiting period ends by the later reading: `P6M` withholds the current month and the six before it, and `P1Y` is `P12M`. A wall that counts whole calendar years and leaves out the current one has to be written with one year more.
+- A gap is filled only if that very issue was requested from another publisher, and opened.
 - An issue dated only by its year or month is due only if one row promises every day of that period, and all have passed its waiting period. With no embargo, it still waits until that period is over.
 - A partly promised issue that no row makes due waits until a row that partly promises it has had its waiting period pass. That's counted from the last day that the issue's date can mean, even if the range ends sooner.
 - A partly promised issue that opens can fill a gap at another publisher. One that's refused stays undecided, even if it opens elsewhere.
