@@ -1,7 +1,7 @@
 # Notes
 
 ## Open questions
-- **Does a year need a sample if only a few of its days are promised?** It does, so a range that ends on `2012-01-01` is not settled until an issue of 2012 that we may pay for is listed. Vendors often give an annual's last issue that way. If the journal had no issue in those days, the range has to be shortened, or, at a rolling window's edge, the line stays until the window moves on.
+- **Does a year need a sample if only a few of its days are promised?** It does, so a range that ends on `2012-01-01` is not settled until an issue of 2012 that we may pay for is listed. A vendor may mean the whole issue `2012` or `2012-01` by that day. If the journal had no issue in those days, the range has to be shortened, or, at a rolling window's edge, the line stays until the window moves on.
 
 ## Rules that must always hold
 1. An issue is called closed only after an explicit refusal while the site was otherwise working. An outage never becomes a complaint.

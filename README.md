@@ -76,7 +76,7 @@ Proved, for every input:
 - An issue is called closed, or is a complaint, only if one subscription promises every day that its date can mean, and that subscription's waiting period has passed. A waiting period, counted from the last day that the issue's date can mean, holds it back for at most a month longer than agreed.
 - An issue counts as tested only if a test of it was recorded. One that's inferred lies between two tested issues with that result, with only untested issues between them.
 - When a journal's check runs to its end, every issue that's due is tested or can be inferred in that way. So no untested issue is left between an open one and a closed one. Every issue that's only partly promised and is past its waiting period is tested, and such an issue is never inferred.
-- The results count as all being well only if each issue that's promised, even in part, and is past its waiting period is open or marked as filled. Turning that into exit code 0 is only tested.
+- An issue that's promised, even in part, and is past its waiting period is never set aside as waiting, and results count as all being well only if each such issue is open or marked as filled. Gathering every journal's results, and turning them into the exit code, is only tested.
 - A request, including a redirect, waits for its turn, and puts off the next one until the limit's whole interval after it ended.
 - A closed issue is marked as filled only if another publisher's test of the same issue found it open.
 
