@@ -24,6 +24,14 @@ spec fn shows(page: [u8], markers: [Marker]) -> Bool {
   any marker in markers { page.contains(marker) }
 }
 
+// A PDF is an article, whatever words are in it.
+pub spec fn says_slow_down(response: web.Response, markers: Markers) -> Bool {
+  response.status == 429
+    or (response.status >= 400 and response.headers.has("retry-after"))
+    or (shows(response.body, markers.robot_check)
+      and not (response.status == 200 and response.body.starts_with("%PDF-")))
+}
+
 pub fn classify(response: web.Response, markers: Markers) -> Answer {
   // A refusal is explicit: its status, its page or its address says so.
   claim if result.kind is :refused {
@@ -43,6 +51,8 @@ pub fn classify(response: web.Response, markers: Markers) -> Answer {
     response.status == 200
       and (response.body.starts_with("%PDF-") or shows(response.body, markers.full_text))
   }
+
+  claim (result.kind is :throttled) == says_slow_down(response, markers)
 
   status = response.status
   page = response.body

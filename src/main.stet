@@ -14,8 +14,15 @@ import ./audit { Audit, Outcome }
 import ./catalog { Catalog }
 import ./cover
 import ./details
+import ./pace
 import ./publisher { BadInput, Config }
 import ./report
+import ./visitor
+
+// Every request goes through the one function that waits for its turn, and a publisher's pace is
+// only started as the input is loaded.
+claim never uses Http.send except [visitor.Visitor.send]
+claim never uses pace.Pace.new except [load]
 
 // Checks promised journal years against what the publishers deliver.
 data Options {
@@ -83,7 +90,7 @@ fn in_file(file: cli.File, problem: BadInput) -> BadInput {
   BadInput { message: "{file.text()}: {problem.message}" }
 }
 
-fn check_all(take audits: List<Audit>, options: Options) -> List<Outcome> {
+fn check_all(edit audits: [Audit], options: Options) -> List<Outcome> {
   claim if not options.skip_covered { cover.resolve never called }
 
   // The report says why a request failed, so the client needn't log it.
@@ -153,11 +160,11 @@ fn write_reports(outcomes: [Outcome], today: Date, options: Options) -> u8 {
 fn main() -> u8 {
   options = cli.read<Options>("access-check") catch e { return cli.report(e) }
   today = time.date(Clock.now())
-  audits = load(options, today) catch e { return report_error(:bad_input, e.message) }
+  var audits = load(options, today) catch e { return report_error(:bad_input, e.message) }
 
   // A check can take hours, so one that's interrupted still reports what it has found.
   (outcomes, received) =
-    sockets.until_signal([:int, :term, :hup], 30s, () => check_all(audits, options))
+    sockets.until_signal([:int, :term, :hup], 30s, () => check_all(edit audits, options))
   exit_code = write_reports(outcomes, today, options)
   if received is some(signal) { Signals.exit_with_signal(signal) }
   exit_code

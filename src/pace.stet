@@ -11,8 +11,8 @@ pub data Limit is Json { requests: Requests, seconds: Seconds }
 
 // Requests are spaced evenly, and each wait is counted from the end of the request before it. So
 // the limit holds by the publisher's clock however the network delays them, and whichever way the
-// publisher counts.
-pub type Pace {
+// publisher counts. It's unique, since a copy would hand out the same turns again.
+pub unique type Pace {
   pub readonly interval: Duration,
   slowdown: Slowdown = 1,
   pub readonly ready_at: MonotonicTime,
@@ -32,9 +32,9 @@ pub fn Pace.new(limit: Limit, now: MonotonicTime) -> Pace {
 // Records a request that has just ended, and the pause that its response asked for.
 pub fn Pace.note_request(edit self, ended: MonotonicTime, pause: Duration) {
   claim @ready_at >= ended + @interval and @ready_at >= ended + pause
-  claim @interval == old @interval
+  claim @interval == old @interval and @ready_at >= old @ready_at
 
-  @ready_at = ended + max(@interval * @slowdown, pause)
+  @ready_at = max(@ready_at, ended + max(@interval * @slowdown, pause))
 }
 
 // A publisher that throttles us has a tighter limit than we were told.

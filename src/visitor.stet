@@ -1,7 +1,7 @@
 // Requests articles from one publisher, one at a time and within its limit.
 import tasks
 import web
-import ./answer { Answer }
+import ./answer { Answer, Markers }
 import ./pace { Pace }
 import ./publisher { Article, Publisher }
 
@@ -21,6 +21,11 @@ pub type Visitor {
   pub readonly requests: Int = 0,
   pace: Pace,
 }
+  // The pace is this publisher's own, and a turn that has been put off is never brought forward.
+  claim @pace.interval.micros() * @publisher.limit.requests >= @publisher.limit.seconds * 1_000_000
+  claim every method {
+    identical(@publisher, old @publisher) and @pace.ready_at >= old @pace.ready_at
+  }
 
 pub fn Visitor.new(take publisher: Publisher, patience: Duration) -> Visitor {
   Visitor { pace: Pace.new(publisher.limit, read_clock()), publisher, patience }
@@ -32,6 +37,7 @@ pub fn rest(time: Duration) {
 
 // The claims below are about our own readings of the clock, and not the HTTP client's.
 fn read_clock() -> MonotonicTime { Clock.monotonic() }
+fn read_date() -> Moment { Clock.now() }
 
 fn interrupted() -> Stopped { Stopped { reason: "the run was interrupted" } }
 
@@ -70,6 +76,14 @@ fn Visitor.send(edit self, page: Article, cookies: Map<Text, Text>) -> (web.Send
   claim web.Client.send never called
     or (last read_clock returned ended and @pace.ready_at >= ended + old @pace.interval)
   claim web.Client.send.calls.size <= 1
+  claim web.Http.send.calls.size <= 1  // The client neither retries nor follows a redirect.
+
+  // It also puts off the next by the whole pause that its response asked for, even if we then stop.
+  claim web.Client.send never called
+    or (last web.Client.send returned sent
+      and last read_date returned now
+      and last read_clock returned ended
+      and @pace.ready_at >= ended + pause_asked_for(sent, @publisher.markers, now))
 
   loop {
     now = read_clock()
@@ -99,7 +113,7 @@ fn Visitor.send(edit self, page: Article, cookies: Map<Text, Text>) -> (web.Send
     else => answer.unclear(sent.describe())
   }
 
-  pause = requested_pause(sent, heard, Clock.now())
+  pause = requested_pause(sent, heard, read_date())
   if heard.kind is :throttled { @pace.slow_down() }
   @pace.note_request(read_clock(), pause else 0s)
 
@@ -111,7 +125,25 @@ fn Visitor.send(edit self, page: Article, cookies: Map<Text, Text>) -> (web.Send
   (sent, heard)
 }
 
+// What Retry-After says, with any status. Without it, a 429 or a robot check asks for a minute.
+spec fn pause_asked_for(sent: web.SendResult, markers: Markers, now: Moment) -> Duration {
+  match sent {
+    :response(response) => response.retry_after(now, limit: forever)
+      else if answer.says_slow_down(response, markers) { 60s } else { 0s }
+    else => if sent.status() == 429 { 60s } else { 0s }
+  }
+}
+
 fn requested_pause(sent: web.SendResult, heard: Answer, now: Moment) -> Duration? {
+  claim if sent is :response(response)
+      and response.retry_after(now, limit: forever) is some(asked) {
+    result == asked
+  } else if heard.kind is :throttled or sent.status() == 429 {
+    result == 60s
+  } else {
+    result is none
+  }
+
   if sent is :response(response) and response.retry_after(now, limit: forever) is some(pause) {
     return pause
   }

@@ -42,6 +42,28 @@ test "a pause is kept, whether or not the publisher says how long" {
   expect ask_with([web.reply(429)], count: 2).1 == 66
 }
 
+test "a pause is kept whatever it comes with" {
+  status = each(200, 302, 403, 429, 503)
+  expect ask_with([web.reply(u16(status), headers: [("retry-after", "200")])], count: 2).1 == 206
+}
+
+test "a pause may be given as a date" {
+  // The first request is sent at 09:00:06.
+  headers: [(Str, Str)] = [("retry-after", "Mon, 01 Mar 2027 09:05:00 GMT")]
+  expect 299 <= ask_with([web.reply(503, headers: headers)], count: 2).1 <= 301
+}
+
+test "a redirect isn't followed until its pause is over" {
+  slowly = web.reply(302, headers: [("location", "b"), ("retry-after", "200")])
+  (heard, seconds) = ask_with([slowly, web.reply(200, "Full text")])
+  expect heard.kind is :served and seconds == 206
+}
+
+test "a throttling that can't be read in full pauses for a minute" {
+  expect ask_with([web.reply(503, headers: [("retry-after", "soon")])], count: 2).1 == 66
+  expect ask_with([:truncated(429, :timed_out)], count: 2).1 == 66
+}
+
 test "being throttled slows the later requests" {
   expect ask_with([web.reply(429, headers: [("retry-after", "0")])], count: 3).1 == 6 + 12 + 12
 }
