@@ -24,6 +24,25 @@ pub type Journal {
       })
   }
 
+  // An issue's finding is about one of its own samples.
+  claim every entry in @entries {
+    if entry.finding is some(finding) { finding.is_of(entry.listing.samples) }
+  }
+
+  claim every method { @continues(old self) }
+
+// Whether this is the same journal as before, with the same issues, and no finding lost or changed.
+pub spec fn Journal.continues(self, earlier: Journal) -> Bool {
+  @title == earlier.title
+    and @promises == earlier.promises
+    and @today == earlier.today
+    and @entries.size == earlier.entries.size
+    and every at, entry in earlier.entries {
+      @entries[at].listing == entry.listing
+        and (entry.finding is none or @entries[at].finding == entry.finding)
+    }
+}
+
 // Whether some subscription pays for an issue of this date, and its waiting period is over.
 pub spec fn is_owed(promises: [Promise], date: Period, today: Date) -> Bool {
   any promise in promises { promise.standing(date, today) is :due }
@@ -121,6 +140,14 @@ pub fn Journal.check(edit self, edit prober: Prober, wanted: [Size]) {
   claim if succeeds {
     every entry in @entries {
       if entry.standing is :partly_due { entry.finding is not none }
+    }
+  }
+
+  // An issue is newly recorded as open or closed only if its own sample was found to be so. That
+  // goes for one that's partly promised too, and if the visit is stopped.
+  claim every at, entry in @entries {
+    if entry.finding is some(finding) and finding.verdict is not :undecided {
+      (old @entries)[at].finding is not none or finding.was_seen()
     }
   }
 

@@ -17,6 +17,9 @@ pub type Finding {
 
 // A refusal shows no fault if the issue may be one that we don't pay for.
 pub fn Finding.if_partly_promised(take self) -> Finding {
+  claim result.address == old @address
+  claim result.verdict == if old @verdict is :closed { :undecided } else { old @verdict }
+
   if @verdict is not :closed { return self }
   detail = "refused, but its date may be outside our range ({@detail})"
   Finding { ..self, verdict: :undecided, detail }
@@ -24,14 +27,36 @@ pub fn Finding.if_partly_promised(take self) -> Finding {
 
 // `free` is the free article that worked last. It's none at first, and after the site has failed.
 pub type Prober { pub readonly visitor: Visitor, free: Article? = none }
+  claim if @free is some(free) { @visitor.publisher.free_articles.has(free) }
+  claim every method { identical(@visitor.publisher, old @visitor.publisher) }
 
 pub fn Prober.new(take visitor: Visitor) -> Prober { Prober { visitor } }
+
+// Whether a finding cites one of these samples.
+pub spec fn Finding.is_of(self, samples: [Article]) -> Bool {
+  any sample in samples { sample.address == @address }
+}
+
+// Whether the article that a finding cites was cross-checked, with the finding's verdict.
+pub spec fn Finding.was_seen(self) -> Bool {
+  any cross_check(_, sample, _) returned :found(verdict, _) {
+    sample.address == @address and verdict == @verdict
+  }
+}
 
 // The first sample that is clearly open or closed speaks for its issue.
 pub fn Prober.examine(edit self, samples: [Article]) -> Finding {
   require not samples.is_empty()
   claim if succeeds and result.verdict is not :undecided {
     last cross_check returned :found(verdict, _) and verdict == result.verdict
+  }
+
+  claim if succeeds {
+    result.is_of(samples) and (result.verdict is :undecided or result.was_seen())
+  }
+
+  claim before cross_check(_, sample, free) {
+    samples.has(sample) and (old @visitor.publisher.free_articles).has(free)
   }
 
   for sample in samples[..samples.size - 1] {

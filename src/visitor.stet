@@ -46,6 +46,12 @@ fn interrupted() -> Stopped { Stopped { reason: "the run was interrupted" } }
 // Many sites recognize the library by setting a cookie and redirecting, and refuse a reader who
 // drops it. Cookies last for one article, so that no answer depends on what was read before.
 pub fn Visitor.ask(edit self, article: Article) -> Answer {
+  // It begins with this article, and a clear answer is that of the last page that it led to.
+  claim before Visitor.send(_, page, _) { Visitor.send called or page == article }
+  claim if succeeds and result.kind is not :unclear {
+    last Visitor.send returned reply and reply.1 == result
+  }
+
   var page = article, cookies = Map<Text, Text>()
   for _ in 0..=max_redirects {
     (sent, heard) = @send(page, cookies)
@@ -67,6 +73,16 @@ fn keep_cookies(edit cookies: Map<Text, Text>, response: web.Response) {
 }
 
 fn Visitor.send(edit self, page: Article, cookies: Map<Text, Text>) -> (web.SendResult, Answer) {
+  // This page is the one that's requested, and only the site's response can give a clear answer.
+  claim before web.Client.send(client, path, _) {
+    identical(client.site, old @publisher.site) and identical(path, page.path)
+  }
+
+  claim if succeeds and result.1.kind is not :unclear {
+    last web.Client.send returned :response(response)
+      and result.1 == answer.classify(response, @publisher.markers)
+  }
+
   // No request starts before its turn, and each one puts off the next by the whole interval.
   claim before web.Client.send(_, _, _) {
     last read_clock returned now and now >= old @pace.ready_at
