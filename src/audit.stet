@@ -14,6 +14,18 @@ pub type Audit {
   pub readonly stopped: Text? = none,
   prober: Prober,
 }
+  claim every method { @continues(old self) }
+
+// Whether this is the same audit as before, with every journal, issue and finding that it had.
+pub spec fn Audit.continues(self, earlier: Audit) -> Bool {
+  @prober.visitor.publisher.name == earlier.prober.visitor.publisher.name
+    and @journals.size == earlier.journals.size
+    and every at, journal in earlier.journals { @journals[at].continues(journal) }
+}
+
+pub spec fn all_continue(audits: [Audit], earlier: [Audit]) -> Bool {
+  audits.size == earlier.size and every at, audit in earlier { audits[at].continues(audit) }
+}
 
 pub fn Audit.new(
   take publisher: Publisher,
@@ -26,6 +38,8 @@ pub fn Audit.new(
 pub fn Audit.name(self) -> Str { @prober.visitor.publisher.name }
 
 pub fn check_all(edit audits: [Audit], sampling: Sampling, on_checked: concurrent fn(Str, Str)) {
+  claim all_continue(audits, old audits)
+
   tasks.each(edit audits, (_, audit) => {
     for at in 0..audit.journals.size {
       audit.check_journal(at, audit.journals[at].first_samples(sampling))
@@ -38,6 +52,8 @@ pub fn check_all(edit audits: [Audit], sampling: Sampling, on_checked: concurren
 pub type Wanted = List<List<Size>>
 
 pub fn check_more(edit audits: [Audit], wanted: [Wanted]) {
+  claim all_continue(audits, old audits)
+
   tasks.each(edit audits, (index, audit) => {
     for at, positions in wanted[index] { audit.check_journal(at, positions) }
   })
@@ -57,7 +73,39 @@ pub data JournalOutcome { title: Text, key: Text, rows: List<Row>, unlisted_year
 // `filled_by` names another publisher at which this closed issue opened.
 pub data Row { issue: Issue, status: Status, filled_by: Text? = none }
 
+// Whether there's an outcome for each audit, in it one for each journal, and in that a row for each
+// issue, with the status that its journal gives it.
+pub spec fn tell_of(outcomes: [Outcome], audits: [Audit]) -> Bool {
+  outcomes.size == audits.size and every at, outcome in outcomes { outcome.tells_of(audits[at]) }
+}
+
+spec fn Outcome.tells_of(self, audit: Audit) -> Bool {
+  @publisher == audit.prober.visitor.publisher.name
+    and @stopped == audit.stopped
+    and @journals.size == audit.journals.size
+    and every at, journal in @journals { journal.tells_of(audit.journals[at]) }
+}
+
+spec fn JournalOutcome.tells_of(self, checked: Journal) -> Bool {
+  @title == checked.title
+    and @key == unicode.name_key(checked.title)
+    and @unlisted_years == checked.unlisted_years().map(year => Int(year))
+    and @rows.size == checked.entries.size
+    and every at, row in @rows {
+      row.issue == checked.entries[at].listing.issue and row.status == checked.statuses()[at]
+    }
+}
+
+pub spec fn Outcome.has_row(self, test: fn(Row) -> Bool) -> Bool {
+  any journal in @journals {
+    any row in journal.rows { test(row) }
+  }
+}
+
 pub fn Audit.outcome(self) -> Outcome {
+  claim result.tells_of(self)
+  claim not result.has_row(row => row.filled_by is not none)
+
   Outcome {
     publisher: @name(),
     requests: @prober.visitor.requests,

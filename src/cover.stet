@@ -4,10 +4,46 @@ import ./audit { Audit, JournalOutcome, Outcome, Row }
 import ./issue { Issue }
 import ./probe { Finding }
 
+// Whether the publisher of this name was tested for this issue of this journal, and it opened.
+spec fn opened_at(outcomes: [Outcome], name: Str, key: Str, issue: Issue) -> Bool {
+  any outcome in outcomes {
+    outcome.publisher == name and any journal in outcome.journals {
+      journal.key == key and any row in journal.rows {
+        row.issue.is_same_as(issue) and row.status is :tested(found) and found.verdict is :open
+      }
+    }
+  }
+}
+
+// A gap is only filled by the same issue, at another publisher, where it was seen to open.
+spec fn is_truly_filled(outcomes: [Outcome], publisher: Str, key: Str, row: Row) -> Bool {
+  if row.filled_by is some(name) {
+    row.status.verdict() == :closed
+      and name != publisher
+      and opened_at(outcomes, name, key, row.issue)
+  }
+}
+
+pub spec fn are_truly_filled(outcomes: [Outcome]) -> Bool {
+  every outcome in outcomes {
+    every journal in outcome.journals {
+      every row in journal.rows {
+        is_truly_filled(outcomes, outcome.publisher, journal.key, row)
+      }
+    }
+  }
+}
+
 // Runs the further tests that it takes to know which gaps are filled, and returns the outcomes with
 // those marked. A test may uncover a new gap, so this goes on until there's nothing left to ask.
 pub fn resolve(edit audits: [Audit]) -> List<Outcome> {
+  claim audit.all_continue(audits, old audits)
+  claim audit.tell_of(result, audits)
+  claim are_truly_filled(result)
+
   loop {
+    invariant audit.all_continue(audits, old audits)
+
     outcomes = mark_filled(audits.map(checked => checked.outcome()))
     var wanted = select(outcomes, (publisher, journal, at) => {
       might_fill(outcomes, publisher, journal, journal.rows[at])
@@ -55,30 +91,52 @@ fn is_new_edge(rows: [Row], at: Size) -> Bool {
 }
 
 fn mark_filled(outcomes: [Outcome]) -> List<Outcome> {
-  outcomes.map(outcome => Outcome {
+  claim has_same_results(result, outcomes)
+  claim are_truly_filled(result)
+
+  filled = outcomes.map(outcome => Outcome {
     ..outcome,
     journals: outcome.journals.map(journal => JournalOutcome {
       ..journal,
       rows: journal.rows.map(row => marked(outcomes, outcome.publisher, journal.key, row)),
     }),
   })
+
+  proof still_opened(filled, outcomes)
+  filled
+}
+
+// Whether these differ at most in which rows are marked as filled.
+spec fn has_same_results(filled: [Outcome], outcomes: [Outcome]) -> Bool {
+  filled.size == outcomes.size and every p, outcome in outcomes {
+    filled[p].publisher == outcome.publisher
+      and filled[p].stopped == outcome.stopped
+      and filled[p].journals.size == outcome.journals.size
+      and every j, journal in outcome.journals { has_same_rows(filled[p].journals[j], journal) }
+  }
+}
+
+spec fn has_same_rows(filled: JournalOutcome, journal: JournalOutcome) -> Bool {
+  filled.title == journal.title
+    and filled.key == journal.key
+    and filled.unlisted_years == journal.unlisted_years
+    and filled.rows.size == journal.rows.size
+    and every at, row in journal.rows {
+      filled.rows[at].issue == row.issue and filled.rows[at].status == row.status
+    }
+}
+
+proof fn still_opened(filled: [Outcome], outcomes: [Outcome]) {
+  require has_same_results(filled, outcomes)
+  claim every name: Text, key: Text, issue: Issue {
+    if opened_at(outcomes, name, key, issue) { opened_at(filled, name, key, issue) }
+  }
 }
 
 fn marked(outcomes: [Outcome], publisher: Str, key: Str, row: Row) -> Row {
   claim result.issue == row.issue and result.status == row.status
 
-  // A gap is only filled by the same issue, at another publisher, where it was seen to open.
-  claim if result.filled_by is some(name) {
-    name != publisher and any outcome in outcomes {
-      outcome.publisher == name and any journal in outcome.journals {
-        journal.key == key and any other in journal.rows {
-          other.issue.is_same_as(row.issue)
-            and other.status is :tested(found)
-            and found.verdict is :open
-        }
-      }
-    }
-  }
+  claim is_truly_filled(outcomes, publisher, key, result)
 
   if row.status.verdict() != :closed { return Row { ..row, filled_by: none } }
   filled_by = find_elsewhere(outcomes, publisher, key, row.issue, other => {

@@ -93,6 +93,15 @@ fn in_file(file: cli.File, problem: BadInput) -> BadInput {
 fn check_all(edit audits: [Audit], options: Options) -> List<Outcome> {
   claim if not options.skip_covered { cover.resolve never called }
 
+  // No publisher, journal or issue is lost on the way to the report, and no result is changed.
+  claim audit.all_continue(audits, old audits) and audit.tell_of(result, audits)
+
+  // A gap is left out only on request, and only if the issue opened elsewhere.
+  claim cover.are_truly_filled(result)
+  claim if not options.skip_covered {
+    every outcome in result { not outcome.has_row(row => row.filled_by is not none) }
+  }
+
   // The report says why a request failed, so the client needn't log it.
   with Http = client.new_pool(quiet: true) {
     audit.check_all(
