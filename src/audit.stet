@@ -27,6 +27,11 @@ pub spec fn all_continue(audits: [Audit], earlier: [Audit]) -> Bool {
   audits.size == earlier.size and every at, audit in earlier { audits[at].continues(audit) }
 }
 
+// Whether the check ran to its end, or else says why it didn't.
+pub spec fn Audit.is_over(self) -> Bool {
+  @stopped is not none or every journal in @journals { journal.is_finished() }
+}
+
 pub fn Audit.new(
   take publisher: Publisher,
   take journals: List<Journal>,
@@ -40,12 +45,18 @@ pub fn Audit.name(self) -> Str { @prober.visitor.publisher.name }
 pub fn check_all(edit audits: [Audit], sampling: Sampling, on_checked: concurrent fn(Str, Str)) {
   claim all_continue(audits, old audits)
 
-  tasks.each(edit audits, (_, audit) => {
-    for at in 0..audit.journals.size {
-      audit.check_journal(at, audit.journals[at].first_samples(sampling))
-      if audit.stopped is none { on_checked(audit.name(), audit.journals[at].title) }
-    }
-  })
+  tasks.each(edit audits, (_, audit) => audit.check(sampling, on_checked))
+}
+
+fn Audit.check(edit self, sampling: Sampling, on_checked: fn(Str, Str)) {
+  claim @is_over()
+
+  for at in 0..@journals.size {
+    invariant @stopped is not none or every done in 0..at { @journals[done].is_finished() }
+
+    @check_journal(at, @journals[at].first_samples(sampling))
+    if @stopped is none { on_checked(@name(), @journals[at].title) }
+  }
 }
 
 // For each of an audit's journals, the positions of the issues to test.
@@ -53,6 +64,9 @@ pub type Wanted = List<List<Size>>
 
 pub fn check_more(edit audits: [Audit], wanted: [Wanted]) {
   claim all_continue(audits, old audits)
+  claim every at, audit in audits {
+    if (old audits)[at].is_over() { audit.is_over() }
+  }
 
   tasks.each(edit audits, (index, audit) => {
     for at, positions in wanted[index] { audit.check_journal(at, positions) }
@@ -60,6 +74,9 @@ pub fn check_more(edit audits: [Audit], wanted: [Wanted]) {
 }
 
 fn Audit.check_journal(edit self, at: Size, wanted: [Size]) {
+  claim @stopped is not none or (old @stopped is none and @journals[at].is_finished())
+  claim every other, journal in @journals { other == at or journal == (old @journals)[other] }
+
   if @stopped is not none { return }
   @journals[at].check(edit @prober, wanted) catch Stopped(stop) { @stopped = stop.reason }
 }
@@ -104,6 +121,7 @@ pub spec fn Outcome.has_row(self, test: fn(Row) -> Bool) -> Bool {
 
 pub fn Audit.outcome(self) -> Outcome {
   claim result.tells_of(self)
+  claim if @is_over() and @stopped is none { not result.has_row(row => row.status is :unchecked) }
   claim not result.has_row(row => row.filled_by is not none)
 
   Outcome {

@@ -38,6 +38,10 @@ pub spec fn are_truly_filled(outcomes: [Outcome]) -> Bool {
 // those marked. A test may uncover a new gap, so this goes on until there's nothing left to ask.
 pub fn resolve(edit audits: [Audit]) -> List<Outcome> {
   claim audit.all_continue(audits, old audits)
+  claim every at, done in audits {
+    if (old audits)[at].is_over() { done.is_over() }
+  }
+
   claim audit.tell_of(result, audits)
   claim are_truly_filled(result)
 

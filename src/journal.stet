@@ -78,6 +78,10 @@ pub fn Journal.new(
   listings: [Listing],
   today: Date,
 ) -> Journal {
+  claim result.title == old title and result.promises == old promises and result.today == today
+  claim is_permutation(result.entries.map(entry => entry.listing), listings)
+  claim every entry in result.entries { entry.finding is none }
+
   entries = listings.sorted_by(listing => listing.issue.order()).map(listing => {
     Entry { listing, standing: best_standing(promises, listing.issue.date, today) }
   })
@@ -95,6 +99,9 @@ fn Entry.mark(self) -> Mark {
 }
 
 pub fn Journal.marks(self) -> List<Mark> { @entries.map(entry => entry.mark()) }
+
+// Whether there's nothing left to test or narrow.
+pub spec fn Journal.is_finished(self) -> Bool { search.next_test(@marks()) is none }
 
 pub type Sampling = yearly | every_issue
 
@@ -136,7 +143,7 @@ fn Journal.year_at(self, at: Int) -> Int { @entries[at].listing.issue.date.year_
 // Tests the wanted issues that are due and all that are partly due, and narrows each change between
 // neighboring results. If the visit is stopped, what was found so far is kept.
 pub fn Journal.check(edit self, edit prober: Prober, wanted: [Size]) {
-  claim if succeeds { search.next_test(@marks()) is none }
+  claim if succeeds { @is_finished() }
   claim if succeeds {
     every entry in @entries {
       if entry.standing is :partly_due { entry.finding is not none }
@@ -206,6 +213,10 @@ pub fn Journal.statuses(self) -> List<Status> {
 
   claim every at, status in result {
     if status is :inferred(verdict) { search.lies_between(@marks(), at, verdict) }
+  }
+
+  claim if @is_finished() {
+    every status in result { status is not :unchecked }
   }
 
   marks = @marks()
