@@ -122,19 +122,36 @@ fn check_all(edit audits: [Audit], options: Options) -> List<Outcome> {
   }
 }
 
-fn exit_for(outcomes: [Outcome]) -> Exit {
-  // All is well only if every issue is open here or elsewhere, or isn't owed to us even in part.
-  claim if result is :all_open {
-    every outcome in outcomes {
-      every journal in outcome.journals {
-        every row in journal.rows {
+// Some issue is closed, and hasn't opened elsewhere.
+spec fn has_gap(outcomes: [Outcome]) -> Bool {
+  any outcome in outcomes {
+    outcome.has_row(row => row.status.verdict() == :closed and row.filled_by is none)
+  }
+}
+
+// Every journal and promised year has a sample, and every issue is open, or closed but open
+// elsewhere, or isn't owed to us even in part.
+spec fn is_all_well(outcomes: [Outcome]) -> Bool {
+  every outcome in outcomes {
+    every journal in outcome.journals {
+      not journal.rows.is_empty()
+        and journal.unlisted_years.is_empty()
+        and every row in journal.rows {
           row.status.verdict() == :open
-            or row.filled_by is not none
+            or (row.status.verdict() == :closed and row.filled_by is not none)
             or row.status is :waiting | :not_paid_for
         }
-      }
     }
   }
+}
+
+// The numbers are written out, since scripts rely on them.
+spec fn is_code_for(code: u8, outcomes: [Outcome]) -> Bool {
+  (code == 0) == is_all_well(outcomes) and (code == 1) == has_gap(outcomes) and code is 0 | 1 | 3
+}
+
+fn exit_for(outcomes: [Outcome]) -> Exit {
+  claim is_code_for(result.code, outcomes)
 
   if outcomes.any(outcome => outcome.count(row => row.is_complaint()) > 0) { return :complaints }
   if outcomes.all(outcome => outcome.journals.all(journal => journal.is_settled())) {
@@ -150,6 +167,15 @@ fn report_error(exit: Exit, message: Str) -> u8 {
 
 // Returns the exit code.
 fn write_reports(outcomes: [Outcome], today: Date, options: Options) -> u8 {
+  claim if io.save failed _ or io.write_stdout failed _ {
+    result == 4
+  } else {
+    is_code_for(result, outcomes)
+  }
+
+  claim io.write_stdout called
+  claim options.details is none or io.save called
+
   var exit_code = exit_for(outcomes).code
 
   // Either output is still written if the other is lost.
@@ -167,6 +193,13 @@ fn write_reports(outcomes: [Outcome], today: Date, options: Options) -> u8 {
 }
 
 fn main() -> u8 {
+  // The report, the details and the exit code are those of what the check returned.
+  claim before report.text(told, _) { last check_all returned found and told == found }
+  claim before details.text(told) { last check_all returned found and told == found }
+  claim check_all never called
+    or result == 4
+    or (last check_all returned found and is_code_for(result, found))
+
   options = cli.read<Options>("access-check") catch e { return cli.report(e) }
   today = time.date(Clock.now())
   var audits = load(options, today) catch e { return report_error(:bad_input, e.message) }
