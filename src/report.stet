@@ -51,6 +51,15 @@ fn complaint_notes(outcome: Outcome) -> List<Text> {
 }
 
 fn complaint_lines(journal: JournalOutcome) -> List<Text> {
+  // A range holds nothing but complaints, and only a test that found an issue closed is cited.
+  claim before span(range) {
+    every row in range { row.is_complaint() }
+  }
+
+  claim before cite(row, finding) {
+    row.status == :tested(finding) and finding.verdict is :closed
+  }
+
   rows = journal.rows
   runs(rows, row => row.is_complaint()).flat_map(((start, end)) => {
     gap = rows[start..end]
@@ -60,8 +69,28 @@ fn complaint_lines(journal: JournalOutcome) -> List<Text> {
 
 // The start and the end of each unbroken run of rows that pass the test.
 fn runs(rows: [Row], test: fn(Row) -> Bool) -> List<(Size, Size)> {
+  claim every run in result { is_whole_run(rows, test, run.0, run.1) }
+  claim every at, row in rows {
+    if test(row) {
+      any run in result { run.0 <= at < run.1 }
+    }
+  }
+
+  claim every at in 1..result.size { result[at - 1].1 < result[at].0 }
+
   var found = List<(Size, Size)>(), start = 0
   for at, row in rows {
+    invariant 0 <= start <= at and (start == 0 or not test(rows[start - 1]))
+    invariant every inside in start..at { test(rows[inside]) }
+    invariant every run in found { is_whole_run(rows, test, run.0, run.1) and run.1 <= at }
+    invariant every done in 0..at {
+      if test(rows[done]) and (done < start or at == rows.size or not test(rows[at])) {
+        any run in found { run.0 <= done < run.1 }
+      }
+    }
+
+    invariant every later in 1..found.size { found[later - 1].1 < found[later].0 }
+
     if not test(row) {
       start = at + 1
     } else if at + 1 == rows.size or not test(rows[at + 1]) {
@@ -70,6 +99,13 @@ fn runs(rows: [Row], test: fn(Row) -> Bool) -> List<(Size, Size)> {
   }
 
   found
+}
+
+spec fn is_whole_run(rows: [Row], test: fn(Row) -> Bool, start: Int, end: Int) -> Bool {
+  0 <= start < end <= rows.size
+    and (start == 0 or not test(rows[start - 1]))
+    and (end == rows.size or not test(rows[end]))
+    and every at in start..end { test(rows[at]) }
 }
 
 // The open issue beside a gap, which shows that the gap goes no further.
