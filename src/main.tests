@@ -1,10 +1,12 @@
 // These tests run the real main against fake publishers, on a simulated network and clock.
 import csv
+import random
 import time { Date }
 import server/scenarios {
   CommandResult, Peers, peer_address, read_file, run_command, set_peer, start_command, wait,
   write_file,
 }
+import ./reader { Detail }
 import ./sites { Site, Sites }
 
 with scenarios
@@ -581,22 +583,24 @@ test "every issue is treated as the days that its date can mean call for" (
   })
 }
 
-test "a year is named exactly if it's promised and has no sample that we may pay for" (
-  drawn: DrawnRows,
-  issues: DrawnIssues,
-) {
-  rows = model_rows(drawn)
-  dates = issues.map(((date, _)) => date.written())
+fn years_with_no_sample(rows: [ModelRow], dates: [Text]) -> List<Text> {
   samples = dates.filter(date => how_promised(date, rows) is not :never_promised)
   known = (dates + rows.flat_map(row => [row.from, row.to])).filter(date => not date.is_empty())
   years: List<Text> = ["2025", "2026", "2027"]
-  unlisted = years.filter(year => {
+  years.filter(year => {
     months = List.filled_by(12, at => "{year}-{(at + 1).zero_pad(2)}")
     known.any(date => date.first_bytes(4) <= year)
       and not samples.any(date => date.starts_with(year))
       and months.any(month => how_promised(month, rows) is :in_part | :in_full)
   })
+}
 
+test "a year is named exactly if it's promised and has no sample that we may pay for" (
+  drawn: DrawnRows,
+  issues: DrawnIssues,
+) {
+  rows = model_rows(drawn)
+  unlisted = years_with_no_sample(rows, issues.map(((date, _)) => date.written()))
   with_drawn_journal(rows, issues, () => {
     run = run_check()
     named = run.stdout.cut_text("no sample article is listed").1?.cut('\n').0
@@ -610,5 +614,178 @@ test "a year is named exactly if it's promised and has no sample that we may pay
     }
 
     if named is not none { expect run.exit_code != 0 }
+  })
+}
+
+// ## Several publishers that hold the same journals
+
+// A range with no last date promises 2027 too, of which no issue is listed.
+table Holding | from: Str    | to: Str      | wall: Wall {
+  whole       | "2025"       | "2026"       | :no_wall
+  inner_days  | "2025-03-15" | "2026-10-15" | :no_wall
+  embargoed   | "2025"       | "2026"       | :p_months
+  rolling     | "2025"       | "2026"       | :r_years
+  ongoing     | "2025"       | ""           | :no_wall
+}
+
+fn Holding.row(self) -> ModelRow { ModelRow { from: @from, to: @to, wall: @wall } }
+
+const forever_after = 1_000_000
+
+// The issues of 2025 and 2026 are open, but for a few stretches.
+data DrawnJournal { holding: Holding, letters: Text }
+data DrawnSite { site: Site, journals: List<DrawnJournal> }
+
+fn draw_letters(edit rng: random.Rng) -> Text {
+  var letters = "o".repeat(24)
+  for _ in 0..rng.below(4) {
+    start = rng.below(24)
+    (letter, longest) =
+      [("c", 24), ("c", 24), ("c", 3), ("c", 3), ("?", 2), ("-", 14)][rng.below(6)]
+    size = min(1 + rng.below(longest), 24 - start)
+    letters = letters[..start] + letter.repeat(size) + letters[start + size..]
+  }
+
+  letters
+}
+
+fn draw_site(name: Str, edit rng: random.Rng) -> DrawnSite {
+  journals = List.filled_by(2, _ => DrawnJournal {
+    holding: if rng.below(2) == 0 { :whole } else { Holding.all[rng.below(Holding.all.size)] },
+    letters: draw_letters(edit rng),
+  })
+
+  // Each publisher dates the same issues in its own way: by year, by month or by day.
+  exactness = [4, 7, 7, 10][rng.below(4)]
+  down_at = rng.below(80)
+  site = Site {
+    name,
+    issues: journals[0].letters,
+    dunes: journals[1].letters,
+    dates: List.filled_by(24, at => "{sites.month_at(at)}-15".first_bytes(exactness)),
+    outage: (down_at, down_at + [0, 0, 1, 4, forever_after][rng.below(5)]),
+  }
+
+  DrawnSite { site, journals }
+}
+
+fn went_down(site: Site) -> Bool {
+  site.outage.1 >= forever_after and site.requests.size > site.outage.0
+}
+
+fn site_named(name: Str) -> Site {
+  Peers.sites.first_where(site => site.name == name) else panic("no such site")
+}
+
+fn Detail.position(self) -> Int { (@number.to_int() else panic("that's a number")) - 1 }
+
+// Checks a journal's rows against what its site really holds, and what was asked of it.
+fn expect_true_rows(rows: [Detail], site: Site, title: Str, holding: Holding) {
+  letters = site.letters(title)
+  expect rows.map(row => row.position())
+    == List.filled_by(24, at => at).filter(at => letters[at] != '-')
+
+  for index, row in rows {
+    at = row.position()
+    promised = how_promised(row.date, [holding.row()])
+    if promised is :never_promised | :later {
+      expect row.result == if promised is :later { "waiting period" } else { "not paid for" }
+      expect not site.was_asked_for(title, at)
+    } else if row.basis == "tested" {
+      truth = Access.all.first_where(access => access.letter[0] == letters[at])
+      expect row.result
+        == if promised is :in_part and truth == :refused { "undecided" } else { truth?.result }
+      expect site.was_asked_for(title, at) and row.article == "/{sites.path_of(title, at)}"
+    } else if row.basis == "inferred" {
+      expect promised is :in_full and row.result != "undecided"
+      expect rows[index - 1].result == row.result and rows[index + 1].result == row.result
+      expect went_down(site) or not site.was_asked_for(title, at)
+    } else {
+      expect row.result == "not checked" and went_down(site)
+    }
+  }
+}
+
+// A gap is left out exactly if readers can be shown to get the issue elsewhere.
+fn expect_gaps_filled(details: [Detail]) {
+  for at, row in details {
+    elsewhere = details.filter(other => {
+      other.number == row.number
+        and other.journal.equals_no_case_ascii(row.journal)
+        and other.publisher != row.publisher
+    })
+
+    if not row.filled_by.is_empty() {
+      expect row.result == "closed"
+      expect elsewhere.any(other => other.publisher == row.filled_by and other.is_tested("open"))
+    }
+
+    if not row.is_complaint() { continue }
+
+    // No place where it's thought to be open is left untried, unless that site went down.
+    for other in elsewhere.filter(other => other.result == "open") {
+      expect other.basis == "inferred" and went_down(site_named(other.publisher))
+    }
+
+    // What remains of a gap still begins and ends with tested issues.
+    if row.basis == "inferred" and not went_down(site_named(row.publisher)) {
+      expect details[at - 1].is_complaint() and details[at + 1].is_complaint()
+    }
+  }
+}
+
+test "with several publishers, every result is true, and just the gaps that opened elsewhere go" (
+  seed: u64,
+) {
+  set_time_limit(120s)
+  var rng = random.new(seed)
+  names: List<Text> = ["North", "South", "West"]
+  drawn = names[..2 + rng.below(2)].map(name => draw_site(name, edit rng))
+  skips_covered = rng.below(4) > 0
+  tests_all = rng.below(8) == 0
+
+  var holdings = ""
+  for DrawnSite { site, journals } in drawn {
+    for at, journal in journals {
+      // One publisher writes the titles in capitals.
+      title = if site.name == "South" { sites.titles[at].upper_ascii() } else { sites.titles[at] }
+      holding = journal.holding
+      holdings.add("{site.name},{title},{holding.from},{holding.to},{holding.wall.notation}\n")
+    }
+  }
+
+  with_sites(drawn.map(one => one.site), holdings, () => {
+    var options = "--details details.csv"
+    if skips_covered { options.add(" --skip-covered") }
+    if tests_all { options.add(" --every-issue") }
+    run = run_check(options)
+    details = reader.details()
+
+    var lacks_sample = false
+    for DrawnSite { site, journals } in drawn {
+      for at, journal in journals {
+        title = sites.titles[at]
+        rows = details.filter(row => row.is_in(site.name, title))
+        expect_true_rows(rows, site_named(site.name), title, journal.holding)
+        unlisted = years_with_no_sample([journal.holding.row()], rows.map(row => row.date))
+        if rows.is_empty() or not unlisted.is_empty() { lacks_sample = true }
+      }
+    }
+
+    if tests_all { expect details.all(row => row.basis != "inferred") }
+    if skips_covered {
+      expect_gaps_filled(details)
+    } else {
+      expect details.all(row => row.filled_by.is_empty())
+    }
+
+    expect run.exit_code
+      == if details.any(row => row.is_complaint()) {
+        1
+      } else if lacks_sample or details.any(row => row.is_unsettled()) {
+        3
+      } else {
+        0
+      }
   })
 }

@@ -2,11 +2,13 @@
 import time { YearMonth }
 import server/scenarios { FakeResponse, PeerRequest, Peers, peer_address }
 
-// A site with one monthly journal, Tides, whose issues are dated from `first_month` on. `issues`
-// has a letter for each: `o` is served, `c` is refused and `?` has a broken link.
+// A site with a monthly journal, Tides, whose issues are dated from `first_month` on. `issues` has
+// a letter for each: `o` is served, `c` is refused, `?` has a broken link and `-` isn't listed.
 pub data Site {
   name: Text,
   issues: Text,
+  // The same for a second journal, Dunes, whose issues have the same dates and numbers.
+  dunes: Text = "",
   // If there are any, the issues have these dates instead, and are numbered from 1.
   dates: List<Text> = [],
   // These requests, counted from 0, meet an outage in which every page is forbidden.
@@ -14,6 +16,18 @@ pub data Site {
   // This request is told to come back in 100 seconds.
   throttled_request: Int? = none,
   requests: List<(MonotonicTime, Text)> = [],
+}
+
+pub const titles: List<Text> = ["Tides", "Dunes"]
+
+pub fn Site.letters(self, title: Str) -> Str {
+  if title.equals_no_case_ascii("Tides") { @issues } else { @dunes }
+}
+
+pub fn path_of(title: Str, at: Int) -> Text { "{title.lower_ascii()}/{at}" }
+
+pub fn Site.was_asked_for(self, title: Str, at: Int) -> Bool {
+  @requests.any(((_, path)) => path == path_of(title, at))
 }
 
 pub const first_month = YearMonth { year: 2025, month: 1 }
@@ -38,7 +52,7 @@ pub Sites is Peers {
     if site.outage.0 <= number < site.outage.1 { return FakeResponse { status: 403 } }
     match request.route {
       ["GET", "free"] => FakeResponse { body: "Full text" }
-      ["GET", "tides", at] => page(site.issues[at.to_int() else panic("no such issue")])
+      ["GET", title, at] => page(site.letters(title)[at.to_int() else panic("no such issue")])
       else => FakeResponse { status: 404 }
     }
   }
@@ -66,9 +80,17 @@ pub fn publishers_file(sites: [Site]) -> Text {
 pub fn samples_file(sites: [Site]) -> Text {
   var text = "publisher,journal,date,volume,issue,article\n"
   for site in sites {
-    for at in 0..site.issues.size {
-      issue = if site.dates.is_empty() { "{month_at(at)},," } else { "{site.dates[at]},,{at + 1}" }
-      text.add("{site.name},Tides,{issue},/tides/{at}\n")
+    for title in titles {
+      for at, letter in site.letters(title).bytes {
+        if letter == '-' { continue }
+        issue = if site.dates.is_empty() {
+          "{month_at(at)},,"
+        } else {
+          "{site.dates[at]},,{at + 1}"
+        }
+
+        text.add("{site.name},{title},{issue},/{path_of(title, at)}\n")
+      }
     }
   }
 
