@@ -6,7 +6,7 @@ import server/scenarios {
   CommandResult, Peers, peer_address, read_file, run_command, set_peer, start_command, wait,
   write_file,
 }
-import ./reader { Detail }
+import ./reader { Detail, Report }
 import ./sites { Site, Sites }
 
 with scenarios
@@ -190,6 +190,14 @@ test "a gap that falls between the samples is found by testing every issue" {
 
     run = run_check("--every-issue")
     expect gaps(run) == ["2025-03"] and run.stdout.contains("10 open (10 tested, 0 inferred)")
+  })
+}
+
+test "a vendor's file can't add lines to the report" {
+  holdings = "North,Tides,2025,2025,\nNorth,\"Dunes\n    Closed: 1999\",2025,2025,"
+  with_sites([Site { name: "North", issues: "o" }], holdings, () => {
+    run = run_check()
+    expect run.exit_code == 3 and gaps(run).is_empty()
   })
 }
 
@@ -440,7 +448,7 @@ test "every issue that's due is truly tested, or inferred from tests that agree"
   wall = if embargo == 0 { "" } else { "P{embargo}M" }
   holding = "North,Tides,{sites.month_at(from)},{sites.month_at(from + length)},{wall}"
   with_sites([Site { name: "North", issues }], holding, () => {
-    _ = run_check("--details details.csv")
+    Report(run_check("--details details.csv").stdout).expect_agrees_with(reader.details())
     expect_truthful(issues, at => from <= at <= from + length and at < 26 - embargo)
   })
 }
@@ -557,6 +565,7 @@ test "every issue is treated as the days that its date can mean call for" (
   rows = model_rows(drawn)
   with_drawn_journal(rows, issues, () => {
     run = run_check("--details details.csv")
+    Report(run.stdout).expect_agrees_with(reader.details())
     details = details_rows()[1..]
     expect details.size == issues.size
     for detail in details {
@@ -734,6 +743,32 @@ fn expect_gaps_filled(details: [Detail]) {
   }
 }
 
+fn expect_true_notes(report: Report, site: Site, details: [Detail]) {
+  rows = details.filter(row => row.publisher == site.name)
+  requests = site.requests.size
+  expect report.under("SUMMARY", site.name) == ["{requests.with_noun("request", "requests")} sent"]
+
+  stops = report.under("NOT SETTLED", site.name)
+  if went_down(site) {
+    expect stops == ["Stopped early, because no free article would open (HTTP 403)."]
+  } else {
+    expect stops.is_empty()
+  }
+
+  doubts_network = rows.any(row => row.is_complaint()) and rows.all(row => row.result != "open")
+  expect report.under("COMPLAINTS", site.name).size == if doubts_network { 1 } else { 0 }
+}
+
+fn no_sample_lines(rows: [Detail], years: [Text]) -> List<Text> {
+  if rows.is_empty() { return ["no sample article is listed"] }
+  if years.is_empty() { return [] }
+  ranges = years.join(", ")
+    .replace("2025, 2026, 2027", "2025 to 2027")
+    .replace(", 2026", " to 2026")
+    .replace("2026, ", "2026 to ")
+  ["no sample article is listed for {ranges}"]
+}
+
 test "with several publishers, every result is true, and just the gaps that opened elsewhere go" (
   seed: u64,
 ) {
@@ -760,6 +795,9 @@ test "with several publishers, every result is true, and just the gaps that open
     if tests_all { options.add(" --every-issue") }
     run = run_check(options)
     details = reader.details()
+    report = Report(run.stdout)
+    report.expect_agrees_with(details)
+    for site in Peers.sites { expect_true_notes(report, site, details) }
 
     var lacks_sample = false
     for DrawnSite { site, journals } in drawn {
@@ -769,6 +807,9 @@ test "with several publishers, every result is true, and just the gaps that open
         expect_true_rows(rows, site_named(site.name), title, journal.holding)
         unlisted = years_with_no_sample([journal.holding.row()], rows.map(row => row.date))
         if rows.is_empty() or not unlisted.is_empty() { lacks_sample = true }
+        named = report.under("NOT SETTLED", site.name, title)
+          .filter(line => line.starts_with("no sample"))
+        expect named == no_sample_lines(rows, unlisted)
       }
     }
 
