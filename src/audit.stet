@@ -74,6 +74,7 @@ pub fn check_more(edit audits: [Audit], wanted: [Wanted]) {
 }
 
 fn Audit.check_journal(edit self, at: Size, wanted: [Size]) {
+  claim if old @stopped is not none { Visitor.ask never called and @stopped == old @stopped }
   claim @stopped is not none or (old @stopped is none and @journals[at].is_finished())
   claim every other, journal in @journals { other == at or journal == (old @journals)[other] }
 

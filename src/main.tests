@@ -120,6 +120,17 @@ test "a site that's down gets no complaint, and holds up no other" {
   })
 }
 
+test "a pause that's longer than our patience ends the check of all a publisher's journals" {
+  north = Site { name: "North", issues: "oo", dunes: "oo", throttled_request: 2 }
+  with_sites([north], "North,Tides,2025,2025,\nNorth,Dunes,2025,2025,", () => {
+    run = run_check("--patience 99s --details details.csv {each("", "--skip-covered")}")
+    expect run.exit_code == 3 and Peers.sites[0].requests.size == 3
+    expect run.stdout.contains("Stopped early, because it needs a pause of")
+    expect reader.details().map(row => row.result)
+      == ["open", "not checked", "not checked", "not checked"]
+  })
+}
+
 test "a mistake in the input is reported before any request" {
   with_sites([Site { name: "North", issues: "o" }], "Nroth,Tides,,,", () => {
     expect run_check() == CommandResult {
@@ -245,6 +256,16 @@ test "a subscription fills nothing outside its range, in its waiting period or w
   south = Site { name: "South", issues: "o".repeat(26), outage }
   with_sites([north, south], "North,Tides,2025,2025,\nSouth,Tides,{range}", () => {
     expect gaps(run_check("--skip-covered")) == ["2025-07"]
+  })
+}
+
+test "a site that goes down while it's asked to fill a gap unsettles none of its own issues" {
+  north = Site { name: "North", issues: "ooocccccccoo" }
+  south = Site { name: "South", issues: "o".repeat(12), outage: (4, 1000) }
+  west = Site { name: "West", issues: "o".repeat(12) }
+  with_sites([north, south, west], "{both_hold_2025}\nWest,Tides,2025,2025,", () => {
+    run = run_check("--skip-covered")
+    expect run.exit_code == 0 and run.stdout.contains("South\n  Stopped early")
   })
 }
 
@@ -673,6 +694,7 @@ fn draw_site(name: Str, edit rng: random.Rng) -> DrawnSite {
     dunes: journals[1].letters,
     dates: List.filled_by(24, at => "{sites.month_at(at)}-15".first_bytes(exactness)),
     outage: (down_at, down_at + [0, 0, 1, 4, forever_after][rng.below(5)]),
+    throttled_request: rng.below(120),
   }
 
   DrawnSite { site, journals }
@@ -750,7 +772,9 @@ fn expect_true_notes(report: Report, site: Site, details: [Detail]) {
 
   stops = report.under("NOT SETTLED", site.name)
   if went_down(site) {
-    expect stops == ["Stopped early, because no free article would open (HTTP 403)."]
+    // It quotes the site's last response.
+    status = if site.throttled_request == requests - 1 { "429, asking us to wait" } else { "403" }
+    expect stops == ["Stopped early, because no free article would open (HTTP {status})."]
   } else {
     expect stops.is_empty()
   }
