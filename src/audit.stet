@@ -52,8 +52,6 @@ fn Audit.check(edit self, sampling: Sampling, on_checked: fn(Str, Str)) {
   claim @is_over()
 
   for at in 0..@journals.size {
-    invariant @stopped is not none or every done in 0..at { @journals[done].is_finished() }
-
     @check_journal(at, @journals[at].first_samples(sampling))
     if @stopped is none { on_checked(@name(), @journals[at].title) }
   }

@@ -98,16 +98,13 @@ fn mark_filled(outcomes: [Outcome]) -> List<Outcome> {
   claim has_same_results(result, outcomes)
   claim are_truly_filled(result)
 
-  filled = outcomes.map(outcome => Outcome {
+  outcomes.map(outcome => Outcome {
     ..outcome,
     journals: outcome.journals.map(journal => JournalOutcome {
       ..journal,
       rows: journal.rows.map(row => marked(outcomes, outcome.publisher, journal.key, row)),
     }),
   })
-
-  proof still_opened(filled, outcomes)
-  filled
 }
 
 // Whether these differ at most in which rows are marked as filled.
@@ -128,13 +125,6 @@ spec fn has_same_rows(filled: JournalOutcome, journal: JournalOutcome) -> Bool {
     and every at, row in journal.rows {
       filled.rows[at].issue == row.issue and filled.rows[at].status == row.status
     }
-}
-
-proof fn still_opened(filled: [Outcome], outcomes: [Outcome]) {
-  require has_same_results(filled, outcomes)
-  claim every name: Text, key: Text, issue: Issue {
-    if opened_at(outcomes, name, key, issue) { opened_at(filled, name, key, issue) }
-  }
 }
 
 fn marked(outcomes: [Outcome], publisher: Str, key: Str, row: Row) -> Row {

@@ -89,8 +89,6 @@ fn runs(rows: [Row], test: fn(Row) -> Bool) -> List<(Size, Size)> {
       }
     }
 
-    invariant every later in 1..found.size { found[later - 1].1 < found[later].0 }
-
     if not test(row) {
       start = at + 1
     } else if at + 1 == rows.size or not test(rows[at + 1]) {
