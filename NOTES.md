@@ -2,6 +2,7 @@
 
 ## Open questions
 - **Does a year need a sample if only a few of its days are promised?** It does, so a range that ends on `2012-01-01` is not settled until an issue of 2012 that we may pay for is listed. A vendor may mean the whole issue `2012` or `2012-01` by that day. If the journal had no issue in those days, the range has to be shortened, or, at a rolling window's edge, the line stays until the window moves on.
+- **Should a publisher that stopped early always mean exit code 3?** It doesn't. If a site goes down while `--skip-covered` asks it to fill a gap, and a third publisher fills that gap, every issue is settled. The run exits with 0, though "Stopped early" is listed under NOT SETTLED.
 
 ## Rules that must always hold
 1. An issue is called closed only after an explicit refusal while the site was otherwise working. An outage never becomes a complaint.
@@ -33,7 +34,7 @@
 - The CSV files need all their columns and may have others. They're in UTF-8, separated by commas, semicolons or tabs.
 - Two publishers can't share a host and port, since they'd share its limit. List them as one.
 - Requests to a publisher are evenly spaced, and even the first waits one interval. Two runs at once don't know of each other, and so could together break a limit.
-- Retry-After is obeyed, and a throttling without it pauses that publisher for a minute. Each throttling doubles the spacing, up to eight times. A pause longer than `--patience` ends that publisher's check.
+- Retry-After is obeyed with any status, and a date in it is read by our own clock. A throttling without it pauses that publisher for a minute. Each throttling doubles the spacing, up to eight times. A pause longer than `--patience` ends that publisher's check.
 - `--patience` applies to each outage, and not to their total.
 - Up to ten redirects are followed, and only on the publisher's own site. Cookies last for one article.
 - A request has 60 seconds, and only the first 8 MB of a response are read. A payment page that's longer than that is undecided.

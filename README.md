@@ -70,19 +70,26 @@ The markers are exact pieces of text, and each list is optional. An article is o
 More exact dates settle it. Give the issue's day in samples.csv, or, if we pay for all of that month, end the range at `2012-12`.
 
 ## What's proved, and what's tested
+The proofs begin with the journals as they were loaded from the files, and end with the exit code and the results that the report and the CSV are written from.
+
 Proved, for every input:
-- A test finds an issue closed only if its sample was refused twice, and a free article opened just before and just after the second refusal. A refusal is one of the three kinds above, and is never a server error, a 429, a robot check or a page with the full text.
+- A test finds an issue closed only if its sample was refused twice, and one of the publisher's free articles opened just before and just after the second refusal. A refusal is one of the three kinds above, and is never a server error, a 429, a robot check or a page with the full text.
+- An issue is recorded as open or closed only if one of its own samples was requested and found to be so. That goes for a partly promised issue too. Its result cites one of its own samples, and is never lost or changed later in the run.
 - An issue is "not paid for" exactly if no row promises any day that its date can mean.
-- An issue is called closed, or is a complaint, only if one subscription promises every day that its date can mean, and that subscription's waiting period has passed. A waiting period, counted from the last day that the issue's date can mean, holds it back for at most a month longer than agreed.
+- An issue is called closed, or is a complaint, only if one subscription promises every day that its date can mean, and that subscription's waiting period has passed. A waiting period, counted from the last day that the issue's date can mean, holds it back for at most a month longer than agreed. An issue that's promised, even in part, and is past its waiting period is never set aside as waiting.
 - An issue counts as tested only if a test of it was recorded. One that's inferred lies between two tested issues with that result, with only untested issues between them.
-- When a journal's check runs to its end, every issue that's due is tested or can be inferred in that way. So no untested issue is left between an open one and a closed one. Every issue that's only partly promised and is past its waiting period is tested, and such an issue is never inferred.
-- An issue that's promised, even in part, and is past its waiting period is never set aside as waiting, and results count as all being well only if each such issue is open or marked as filled. Gathering every journal's results, and turning them into the exit code, is only tested.
-- A request, including a redirect, waits for its turn, and puts off the next one until the limit's whole interval after it ended.
-- A closed issue is marked as filled only if another publisher's test of the same issue found it open.
+- When a publisher's check ends without being stopped, every issue that's due is tested or can be inferred in that way. So no untested issue is left between an open one and a closed one. Every issue that's only partly promised and is past its waiting period is tested, and such an issue is never inferred. That a check is started for every publisher is only tested.
+- A request, including a redirect, waits for its turn and is sent once. It puts off the next one until the limit's whole interval after it ended, and for the whole pause that its response asked for: what Retry-After says, or else a minute after a 429 or a robot check. Nothing brings a turn forward, and there's no other way to send. Once a publisher's check has stopped, none of its journals is checked further.
+- The results have every publisher, journal and issue that was loaded, each issue with its own status, with or without `--skip-covered`.
+- An issue is marked as filled only under `--skip-covered`, and only if it's closed and the results show another publisher's test of the same issue as open.
+- Unless an output is lost or the run is interrupted, a check exits with 1 exactly if a closed issue isn't filled. It exits with 0 exactly if every issue that's promised, even in part, and is past its waiting period is open or filled, every journal has a sample, and no year was found to lack one. Otherwise it exits with 3. Finding those years is only tested.
+- The rows that the complaint list gives as a range are all complaints, and one that it cites as "tested closed" was. Turning them into lines is only tested.
 
 Only tested:
-- Reading the files, the days that a year or a month covers, the day on which a rolling window such as `R10Y` begins, and which issues are the same at two publishers.
-- That articles and refusals are recognized at all, the choice of samples, which promised years have no sample, pauses and waiting out an outage.
-- The wording of the report and the CSV, the exit codes and Ctrl-C.
+- Reading the files into journals, the days that a year or a month covers, the day on which a rolling window such as `R10Y` begins, and which journals and issues are the same at two publishers.
+- Reading a Retry-After header, and that no two publishers share a server.
+- That articles and refusals are recognized at all, the choice of samples, which promised years have no sample, waiting out an outage, and giving up after `--patience`.
+- That a gap is filled whenever it can be, and that what remains of it begins and ends with tested issues.
+- The text of the report and the CSV, including that they leave nothing out. Exit code 2, and Ctrl-C.
 
-The tests run the whole program against fake publishers, which check the request limit at every call, with an outage or a pause at each point in turn and with simulated faults. Drawn ranges and dates are compared with a model that goes through them day by day. A script runs the built program over real sockets, on 40 publishers and 144,000 issues. It hasn't been tried on a real publisher's site, or over https.
+The tests run the whole program against fake publishers, which check the request limit and any pause at every call, with an outage or a pause at each point in turn and with simulated faults. Drawn ranges and dates are compared with a model that goes through them day by day. Drawn libraries have two or three publishers with the same two journals, and run with and without `--skip-covered`. There the CSV is compared with what the sites hold, and the report with the CSV, issue by issue. A script runs the built program over real sockets, on 40 publishers and 144,000 issues. It hasn't been tried on a real publisher's site, or over https.
