@@ -197,7 +197,7 @@ fn main() -> u8 {
   claim before report.text(told, _) { last check_all returned found and told == found }
   claim before details.text(told) { last check_all returned found and told == found }
   claim check_all never called
-    or result == 4
+    or (result == 4 and (io.save failed _ or io.write_stdout failed _))
     or (last check_all returned found and is_code_for(result, found))
 
   options = cli.read<Options>("access-check") catch e { return cli.report(e) }
